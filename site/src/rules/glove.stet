@@ -1,0 +1,137 @@
+// The glove, and the account of every drop in it. Only this file can move water.
+import ./chamber { Chamber, Drops, inflow }
+import ./mold { Finger, Mold, Part }
+
+// Any more than this runs over the cuff.
+pub const brim = 16_000
+
+// A knot records how much water it was tied on.
+pub type Wrist = open | knotted(Int)
+
+pub type Glove {
+  pub readonly palm: Chamber,
+  pub readonly fingers: List<Chamber>,
+  pub readonly wrist: Wrist = :open,
+}
+  claim @fingers.size == 5
+  claim @palm.water + @fingers.sum(finger => finger.water) <= brim
+  claim if @wrist is :knotted(sealed) {
+    @palm.water + @fingers.sum(finger => finger.water) == sealed
+  }
+
+pub fn peel(dipped: Mold) -> Glove? {
+  claim (result is none) == not dipped.is_covered()
+
+  if not dipped.is_covered() { return none }
+  palm = Chamber {
+    thickness: mold.thickness(dipped.coats(:palm)),
+    width: mold.palm_width,
+    length: mold.palm_length,
+  }
+
+  fingers = Finger.all.map(finger => Chamber {
+    thickness: mold.thickness(dipped.coats(:finger(finger))),
+    width: finger.width,
+    length: finger.length,
+  })
+
+  Glove { palm, fingers }
+}
+
+pub fn Glove.water(self) -> Int { @palm.water + @fingers.sum(finger => finger.water) }
+
+pub fn Glove.is_knotted(self) -> Bool { @wrist is :knotted(_) }
+
+pub fn Glove.finger(self, finger: Finger) -> Chamber { @fingers[Int(finger)] }
+
+pub fn Glove.chamber(self, part: Part) -> Chamber {
+  match part {
+    :palm => @palm
+    :finger(finger) => @finger(finger)
+  }
+}
+
+pub fn Glove.pour_in(edit self, drops: Drops) {
+  claim if old @is_knotted() { identical(self, old self) }
+  claim if not old @is_knotted() { @water() == min(old @water() + drops, brim) }
+  claim @fingers == old @fingers and @wrist == old @wrist
+
+  if @is_knotted() { return }
+  @palm.water += min(drops, brim - @water())
+}
+
+pub fn Glove.pour_out(edit self, drops: Drops) {
+  claim if old @is_knotted() { identical(self, old self) }
+  claim if not old @is_knotted() { @palm.water == max(old @palm.water - drops, 0) }
+  claim @fingers == old @fingers and @wrist == old @wrist
+
+  if @is_knotted() { return }
+  @palm.water -= min(drops, @palm.water)
+}
+
+pub fn Glove.knot(edit self) {
+  claim @wrist == :knotted(old @water())
+  claim @palm == old @palm and @fingers == old @fingers
+
+  @wrist = :knotted(@water())
+}
+
+pub fn Glove.untie(edit self) {
+  claim @palm == old @palm and @fingers == old @fingers
+
+  @wrist = :open
+}
+
+pub fn Glove.set_band(edit self, finger: Finger, is_banded: Bool) {
+  claim @finger(finger) == Chamber { ..old @finger(finger), is_banded }
+  claim every i in 0..5 { i == Int(finger) or @fingers[i] == (old @fingers)[i] }
+  claim @palm == old @palm and @wrist == old @wrist
+
+  @fingers[Int(finger)].is_banded = is_banded
+}
+
+// Lets the water run for one tick, with a push for each finger. Every finger trades with the palm
+// as it was when the tick began, so their order doesn't matter.
+pub fn Glove.flow(edit self, pushes: [Int]) {
+  require pushes.size == 5
+  claim @water() == old @water() and @wrist == old @wrist
+  claim every i, before in old @fingers {
+    if before.is_banded { @fingers[i] == before }
+  }
+
+  claim every i, before in old @fingers {
+    @fingers[i].water == before.water + inflow(old @palm, before, pushes[i])
+  }
+
+  var taken = 0
+  for i in 0..5 {
+    drops = inflow(@palm, @fingers[i], pushes[i])
+    @fingers[i].water += drops
+    taken += drops
+  }
+
+  @palm.water -= taken
+}
+
+// Move a finger to any other place on any glove with the same palm, push it the same, and it ends
+// up with exactly the same water.
+pub proof fn has_no_favorite_finger(
+  one: Glove,
+  here: Finger,
+  pushes: [Int],
+  other: Glove,
+  there: Finger,
+  other_pushes: [Int],
+) {
+  require pushes.size == 5 and other_pushes.size == 5
+  require one.palm == other.palm and one.finger(here) == other.finger(there)
+  require pushes[Int(here)] == other_pushes[Int(there)]
+  claim flowed(one, pushes).finger(here).water == flowed(other, other_pushes).finger(there).water
+}
+
+fn flowed(take glove: Glove, pushes: [Int]) -> Glove {
+  require pushes.size == 5
+
+  glove.flow(pushes)
+  glove
+}
