@@ -1,0 +1,43 @@
+import test_tabs { BrowserTab, css, wait }
+import ./player { canvas, color_at, dip, move_to, open_page, press_at, scale }
+
+with test_tabs
+
+fn coats(tab: BrowserTab) -> Text { tab.texts(css(".coats span")).join(", ") }
+
+fn soaped(tab: BrowserTab) -> List<Text> { tab.texts(css(".coats [aria-pressed=true] strong")) }
+
+test "a soaped finger stays thin, and cleaning the mold starts again" {
+  tab = open_page()
+  dip(tab)
+  tab.click("Soap the ring finger")
+  dip(tab)
+  expect coats(tab) == "2 coats, 2 coats, 2 coats, 2 coats, 1 coat, 2 coats"
+  expect soaped(tab) == ["Ring finger"]
+  tab.click("Clean the mold")
+  expect coats(tab) == "bare, bare, bare, bare, bare, bare" and soaped(tab) == []
+}
+
+test "dragging the mold partway in coats and colors only the long fingers" {
+  tab = open_page()
+  press_at(tab, 280.0, 120.0)
+  move_to(tab, 280.0, 246.0)
+  wait(300ms)
+  tab.pointer_up()
+  wait(1s)
+  expect coats(tab) == "bare, bare, 1 coat, 1 coat, 1 coat, 1 coat" and soaped(tab) == []
+  (palm, finger) = (color_at(tab, 290.0, 110.0), color_at(tab, 270.0, 205.0))
+  expect palm.r > 225 and palm.b > 225
+  expect finger.r > 225 and finger.b < 140
+}
+
+test "a tap soaps a finger, but an interrupted one doesn't" {
+  tab = open_page()
+  (x, y) = (270.0 * scale(tab), 205.0 * scale(tab))
+  tab.finger_down(canvas, x, y)
+  tab.cancel_touch()
+  expect soaped(tab) == []
+  tab.finger_down(canvas, x, y)
+  tab.finger_up()
+  expect soaped(tab) == ["Middle finger"]
+}

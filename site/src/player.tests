@@ -1,0 +1,32 @@
+// What a player does on the page, for the page tests. Points are in the scene's millimeters.
+import test_tabs { BrowserTab, TestColor, css, open_tab, wait }
+
+pub const canvas = css("canvas")
+
+pub fn open_page() -> BrowserTab {
+  tab = open_tab("/")
+  tab.set_frame_rate(10)
+  tab
+}
+
+pub fn scale(tab: BrowserTab) -> F64 { tab.bounding_box(canvas).width / 560.0 }
+
+pub fn move_to(tab: BrowserTab, x: F64, y: F64) {
+  pixels = scale(tab)
+  tab.point_at(canvas, x * pixels, y * pixels)
+}
+
+pub fn press_at(tab: BrowserTab, x: F64, y: F64) {
+  move_to(tab, x, y)
+  tab.pointer_down()
+}
+
+pub fn color_at(tab: BrowserTab, x: F64, y: F64) -> TestColor {
+  pixels = scale(tab)
+  tab.color_at(canvas, x * pixels, y * pixels)
+}
+
+pub fn dip(tab: BrowserTab) {
+  tab.click("Dip")
+  wait(1500ms)
+}

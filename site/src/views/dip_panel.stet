@@ -1,0 +1,59 @@
+import icons { Icon }
+import ../paint/skin { Latex }
+import ../rules/mold { Part }
+import ../state/workshop
+
+pub view DipPanel() {
+  <section class="stack">
+    <hgroup>
+      <h2>"Dip the mold"</h2>
+      <p>
+        "Drag it into the vat. Each part that goes right under gets a coat, up to {mold.max_coats}. "
+        "Tap a finger to soap it, and it stays thin while the rest thicken. Thin rubber balloons sooner."
+      </p>
+    </hgroup>
+    <div class="swatches row" role="group" aria-label="Latex color">
+      for latex in Latex.all {
+        <button
+          class="plain"
+          style.background-color="hsl({latex.hue} 96% 62%)"
+          aria-label={latex.label}
+          aria-pressed={latex == workshop.latex}
+          on.click={workshop.choose_latex(latex)}
+        ></button>
+      }
+    </div>
+    <div class="coats">
+      for part in mold.parts key part.number() { <SoapButton part={part}/> }
+    </div>
+    <div class="actions">
+      <button class="primary" on.click={workshop.dip()}>
+        <Icon name={icons.arrow_down_to_line}/>"Dip"
+      </button>
+    </div>
+    <div class="row">
+      <button class="link" on.click={workshop.start_over()}>"Clean the mold"</button>
+    </div>
+  </section>
+}
+
+view SoapButton(part: Part) {
+  live coats = workshop.workbench.mold.coats(part)
+  live is_soaped = workshop.workbench.is_soaped(part)
+
+  <button
+    class="plain"
+    aria-label="Soap the {part.label()}"
+    aria-describedby="coats-{part.number()}"
+    aria-pressed={@is_soaped}
+    on.click={workshop.toggle_soap(part)}
+  >
+    <strong>{part.label()}</strong>
+    <span id="coats-{part.number()}">
+      if @coats == 0 { "bare" } else { {@coats.with_noun("coat", "coats")} }
+    </span>
+    <small>
+      <Icon name={icons.bubbles}/> if @is_soaped { "soaped" } else { "soap it" }
+    </small>
+  </button>
+}

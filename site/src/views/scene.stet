@@ -1,0 +1,60 @@
+// The canvas, and the loop that moves and paints what's on it.
+import browser
+import ../paint/dipping
+import ../paint/strokes { Pen }
+import ../state/pointer
+import ../state/workshop
+import ../world/plane { scene_height, scene_width }
+
+// A hidden tab gets no frames, and the scene shouldn't leap ahead when it comes back.
+const longest_frame = 0.1
+
+fn animate(canvas: HTMLCanvasElement) {
+  pen = canvas.get_context("2d") else return
+  var last_frame = await Window.next_frame()
+  loop {
+    now = await Window.next_frame()
+    workshop.advance(min((now - last_frame) / 1000.0, longest_frame))
+    last_frame = now
+    fit(canvas, pen)
+    paint(pen, now / 1000.0)
+  }
+}
+
+// Gives the canvas enough pixels to look sharp, and scales its pen to the scene.
+fn fit(canvas: HTMLCanvasElement, pen: Pen) {
+  width = (F64(canvas.client_width) * window.device_pixel_ratio).to_int_clamped(280, 1680)
+  scale = F64(width) / scene_width
+  if canvas.width != width {
+    canvas.width = width
+    canvas.height = (scene_height * scale).to_int_clamped(250, 1500)
+  }
+
+  pen.set_transform(scale, 0, 0, scale, 0, 0)
+  pen.line_cap = :round
+  pen.line_join = :round
+}
+
+fn paint(pen: Pen, time: F64) { dipping.paint(pen, workshop.workbench, workshop.latex, time) }
+
+pub view Scene() {
+  // A button that's let go in another window is never reported.
+  task let_go_on_leaving {
+    loop {
+      await Window.wait_for(["blur"])
+      pointer.cancel()
+    }
+  }
+
+  <canvas
+    width="560"
+    height="500"
+    role="img"
+    aria-label="A hand-shaped mold over a vat of latex"
+    on.pointerdown={pointer.press(event)}
+    on.pointermove={pointer.move(event)}
+    on.pointerup={pointer.release(event)}
+    on.pointercancel={pointer.cancel()}
+    on.mount={await animate(element)}
+  ></canvas>
+}
