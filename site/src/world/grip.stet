@@ -1,0 +1,26 @@
+// A pair of tongs closing on one part of the glove.
+import ../rules/chamber { Chamber }
+import ../rules/mold { Part }
+import ./blob { tick }
+import ./body { fullness }
+import ./plane { progress }
+
+const pascals_a_second = 2600.0
+const hardest = 9000.0
+
+// The tongs lose their hold as water escapes them. That's why the pressure drops when one finger
+// gives way, and the others shrink back.
+const pascals_lost_a_drop = 0.7
+
+pub type Grip { pub readonly part: Part, pub readonly pressure: F64 = 0.0, last_water: Int }
+
+pub fn Grip.new(part: Part, held: Chamber) -> Grip { Grip { part, last_water: held.water } }
+
+pub fn Grip.tighten(edit self, held: Chamber) {
+  escaped = F64(@last_water - held.water)
+  @last_water = held.water
+
+  // There's less and less to press on as the part goes flat.
+  most = hardest * progress(fullness(held), 0.3, 0.7)
+  @pressure = (@pressure + pascals_a_second * tick - pascals_lost_a_drop * escaped).clamp(0.0, most)
+}

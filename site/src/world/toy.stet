@@ -1,0 +1,127 @@
+// A glove in the kitchen. This joins the water's rules to the body's motion, and to the player.
+import ../rules/glove { Glove }
+import ../rules/mold { Finger, Part }
+import ./blob { tick }
+import ./body { Body }
+import ./figure { Figure }
+import ./grip { Grip }
+import ./plane { Vec, center_line, limit, vec }
+
+// An open cuff is held here, under the faucet.
+pub const under_faucet = vec(center_line, 138)
+
+// A knotted glove hangs on an elastic cord from here, which is just out of sight.
+pub const hook = vec(center_line, -20)
+pub const cord_length = 55.0
+
+const faucet_drops_a_tick = 5
+
+pub type Pouring = stopped | filling | emptying
+
+pub data Pull { part: Part, to: Vec }
+
+pub type Toy {
+  pub readonly glove: Glove,
+  pub readonly body: Body = Body(under_faucet),
+  pub readonly pouring: Pouring = :stopped,
+  pub readonly grip: Grip? = none,
+  pub readonly pull: Pull? = none,
+  pub readonly is_hung: Bool = true,
+  unspent_time: F64 = 0.0,
+}
+
+pub fn Toy.new(take glove: Glove) -> Toy { Toy { glove } }
+
+pub fn Toy.figure(self) -> Figure { @body.figure(@glove) }
+
+pub fn Toy.pour(edit self, pouring: Pouring) {
+  if not @glove.is_knotted() { @pouring = pouring }
+}
+
+pub fn Toy.knot(edit self) {
+  @pouring = :stopped
+  @glove.knot()
+}
+
+pub fn Toy.untie(edit self) {
+  @let_go()
+  @is_hung = true
+  @glove.untie()
+}
+
+pub fn Toy.toggle_band(edit self, finger: Finger) {
+  @glove.set_band(finger, not @glove.finger(finger).is_banded)
+}
+
+pub fn Toy.toggle_cord(edit self) { @is_hung = not @is_hung }
+
+pub fn Toy.squeeze(edit self, part: Part) {
+  @let_go()
+  @grip = Grip(part, @glove.chamber(part))
+}
+
+pub fn Toy.drag(edit self, part: Part, to: Vec) {
+  @let_go()
+  @pull = Pull { part, to: to.max(vec(0, 0)).min(vec(plane.scene_width, plane.counter_top)) }
+}
+
+pub fn Toy.let_go(edit self) {
+  @grip = none
+  @pull = none
+}
+
+pub fn Toy.advance(edit self, seconds: F64) {
+  @unspent_time += seconds
+  while @unspent_time >= tick {
+    @unspent_time -= tick
+    @run_faucet()
+    @move_water()
+    @move_body()
+  }
+}
+
+fn Toy.run_faucet(edit self) {
+  match @pouring {
+    :filling if @glove.water() < glove.brim => @glove.pour_in(faucet_drops_a_tick)
+    :emptying if @glove.palm.water > 0 => @glove.pour_out(faucet_drops_a_tick)
+    else => @pouring = :stopped
+  }
+}
+
+fn Toy.squeeze_on(self, part: Part) -> F64 {
+  if @grip is some(grip) and grip.part == part { grip.pressure } else { 0.0 }
+}
+
+fn Toy.move_water(edit self) {
+  if edit @grip is some(grip) { grip.tighten(@glove.chamber(grip.part)) }
+  pushes = Finger.all.map(finger => {
+    push = @squeeze_on(:palm) - @squeeze_on(:finger(finger)) + @body.head(finger)
+    push.to_int_clamped(-100_000, 100_000)
+  })
+
+  @glove.flow(pushes)
+}
+
+fn Toy.move_body(edit self) {
+  @body.cuff.force += @support()
+  if @pull is some(pull) {
+    edit held = @body.blob(pull.part)
+    spring = limit(pull.to - held.position, 90.0) * 110_000.0
+    held.force += spring - held.velocity * (300.0 * held.mass.sqrt())
+  }
+
+  @body.step(@glove)
+}
+
+// The force that holds up the cuff.
+fn Toy.support(self) -> Vec {
+  cuff = @body.cuff
+  if not @glove.is_knotted() {
+    return limit(under_faucet - cuff.position, 12.0) * 600_000.0 - cuff.velocity * 7000.0
+  }
+
+  stretch = plane.distance(cuff.position, hook) - cord_length
+  if not @is_hung or stretch < 0.0 { return plane.zero }
+  upward = (hook - cuff.position).normalize_or_zero()
+  upward * (min(stretch, 150.0) * 42_000.0 - cuff.velocity.dot(upward) * 2200.0)
+}

@@ -1,0 +1,109 @@
+import ../rules/samples { dipped, thin_at }
+
+fn hung(take empty: Glove, drops: Int) -> Toy {
+  var toy = Toy(empty)
+  toy.pour(:filling)
+  while toy.glove.water() < drops { toy.advance(tick) }
+  toy.knot()
+  toy.advance(3.0)
+  toy
+}
+
+fn balloons(toy: Toy) -> List<Finger> {
+  Finger.all.filter(finger => toy.glove.finger(finger).is_ballooned())
+}
+
+fn squeeze_and_rest(edit toy: Toy, part: Part) {
+  toy.squeeze(part)
+  toy.advance(2.8)
+  toy.let_go()
+  toy.advance(6.0)
+}
+
+test "a squeeze balloons whichever finger is thin, which stays so until it's squeezed back" {
+  thin = Finger.all[each(0..5)]
+  var toy = hung(thin_at(thin), 12_000)
+  expect balloons(toy) == []
+  squeeze_and_rest(edit toy, :palm)
+  expect balloons(toy) == [thin] and toy.glove.finger(thin).fullness() > 10_000
+  toy.squeeze(:finger(thin))
+  toy.advance(4.0)
+  toy.let_go()
+  toy.advance(3.0)
+  expect balloons(toy) == [] and toy.glove.water() == 12_000
+}
+
+test "the finger balloons at the others' expense" {
+  var toy = hung(dipped([1, 1, 1, 1, 1, 1]), 12_000)
+  toy.squeeze(:palm)
+  toy.advance(1.2)
+  before = toy.glove
+  expect balloons(toy) == []
+  toy.advance(0.5)
+  expect balloons(toy) == [:middle]
+  for other in [Finger.thumb, :index, :ring, :little] {
+    expect toy.glove.finger(other).water * 5 < before.finger(other).water * 4
+  }
+}
+
+test "a short squeeze leaves no mark" {
+  var toy = hung(thin_at(:ring), 12_000)
+  toy.squeeze(:palm)
+  toy.advance(0.6)
+  toy.let_go()
+  toy.advance(3.0)
+  expect toy.glove.fingers.all(finger => finger.fullness() < 1500)
+}
+
+test "with a band on the weakest finger, the next weakest balloons" {
+  var toy = hung(dipped([1, 5, 2, 5, 1, 5]), 12_000)
+  toy.toggle_band(:ring)
+  share = toy.glove.finger(:ring).water
+  squeeze_and_rest(edit toy, :palm)
+  expect balloons(toy) == [:index] and toy.glove.finger(:ring).water == share
+}
+
+test "the faucet stops at the brim" {
+  var toy = Toy(thin_at(:ring))
+  toy.pour(:filling)
+  toy.advance(6.0)
+  expect toy.glove.water() == 16_000 and toy.pouring == :stopped
+}
+
+test "a fuller glove hangs lower" {
+  (light, heavy) = (hung(thin_at(:ring), 4000), hung(thin_at(:ring), 16_000))
+  expect heavy.body.cuff.position.y > light.body.cuff.position.y + 30.0
+}
+
+type Move = squeeze(Part) | drag(Part, i16, i16) | band(Finger) | pour(Pouring) | cord | let_go
+
+test "rough play spills nothing, and leaves the glove whole and in the kitchen" (
+  fill: u8,
+  moves: List<Move>,
+) {
+  set_time_limit(120s)
+  var toy = hung(dipped([1, 2, 1, 3, 5, 1]), Int(fill) * 60)
+  for move in moves[..min(moves.size, 12)] {
+    match move {
+      :squeeze(part) => toy.squeeze(part)
+      :drag(part, x, y) => toy.drag(part, vec(F64(x), F64(y)))
+      :band(finger) => toy.toggle_band(finger)
+      :pour(pouring) => toy.pour(pouring)
+      :cord => toy.toggle_cord()
+      :let_go => toy.let_go()
+    }
+
+    before = toy.glove
+    toy.advance(0.6)
+    expect toy.glove.water() == Int(fill) * 60
+    for i, finger in before.fingers {
+      if finger.is_banded { expect toy.glove.fingers[i].water == finger.water }
+    }
+
+    for part in mold.parts {
+      center = toy.figure().center(part)
+      expect -20.0 < center.x < 580.0 and -20.0 < center.y < 475.0
+      expect plane.distance(center, toy.body.palm.position) < 300.0
+    }
+  }
+}
