@@ -21,13 +21,14 @@ main {
     / minmax(0, calc((100dvh - 2.5rem) * 1.12)) var(--panel-width);
   justify-content: center;
   gap: 1rem 1.75rem;
+  max-width: none;
   padding: 1.25rem;
 }
 
 main > header { grid-area: header; display: grid; gap: 0.6rem }
 h1 { font-size: 1.6rem; font-weight: 800; color: var(--primary-text) }
 h2 { font-size: 1.15rem }
-.panel { grid-area: panel; min-width: 0 }
+.panel { grid-area: panel; min-width: 0; outline: none }
 .scene { grid-area: scene; align-self: start; position: sticky; top: 1.25rem }
 
 canvas {
@@ -57,6 +58,20 @@ canvas:active { cursor: grabbing }
   h1 { font-size: 1.3rem }
   .scene { top: 0; z-index: 5; width: min(100%, 60dvh); align-self: center }
 }
+
+.steps { display: flex; gap: 0.4rem; margin: 0; padding: 0; list-style-position: inside }
+
+.steps li {
+  flex: 1;
+  margin: 0;
+  padding-top: 0.2rem;
+  border-top: 4px solid var(--border);
+  color: var(--muted-foreground);
+}
+
+.steps [aria-current=true] { border-color: var(--primary); color: var(--primary-text); font-weight: 700 }
+
+.total { font-size: 1.7rem; font-weight: 800; font-variant-numeric: tabular-nums }
 
 .actions { display: flex; flex-wrap: wrap; gap: 0.5rem }
 .actions > button { flex: 1 1 auto; min-height: 2.6rem }

@@ -30,3 +30,16 @@ pub fn dip(tab: BrowserTab) {
   tab.click("Dip")
   wait(1500ms)
 }
+
+pub fn peel(tab: BrowserTab) {
+  tab.click("Peel it off")
+  wait(1500ms)
+}
+
+pub fn fill_for(tab: BrowserTab, time: Duration) {
+  tab.click("Run the faucet")
+  wait(time)
+  tab.click("Stop the faucet")
+}
+
+pub fn is_watery(color: TestColor) -> Bool { color.b > color.r and color.b > 190 }

@@ -32,6 +32,18 @@ pub fn paint(pen: Pen, bench: Bench, latex: Latex, time: F64) {
   kitchen.paint_counter(pen)
 }
 
+// The bare mold lifts away and the vat sinks, as `peeled` goes from 0 to 1.
+pub fn paint_leaving(pen: Pen, latex: Latex, peeled: F64, time: F64) {
+  hand = figure.at_rest(vec(center_line, bench.raised - 260.0 * peeled.powi(2)), 0.0)
+  skin.paint_colors(pen, hand, _ => porcelain)
+  skin.paint_gloss(pen, hand, porcelain.shadow())
+  paint_handle(pen, hand.cuff)
+  pen.save()
+  pen.translate(0, 260.0 * peeled)
+  paint_vat(pen, latex, 3.0, time)
+  pen.restore()
+}
+
 fn coated(latex: Latex, coats: Coats) -> Tint {
   if coats == 0 { porcelain } else { latex.tint(F64(mold.thickness(coats))) }
 }

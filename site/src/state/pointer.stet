@@ -7,7 +7,7 @@ import ./workshop
 // A press that moves this far has become a drag.
 const drag_distance = 12.0
 
-type Gesture = pressing_mold(Part?) | moving_mold(offset: F64)
+type Gesture = pressing_mold(Part?) | moving_mold(offset: F64) | pressing_faucet
 
 data Touch { id: Int, start: Vec, gesture: Gesture }
 
@@ -21,8 +21,15 @@ fn place_of(event: PointerEvent) -> Vec {
 pub fn press(event: PointerEvent) {
   if @touch is not none or event.button != 0 { return }
   start = place_of(event)
-  gesture = Gesture.pressing_mold(outline.part_at(workshop.workbench.figure(), start))
-  @touch = Touch { id: event.id, start, gesture }
+  if gesture_at(start) is some(gesture) { @touch = Touch { id: event.id, start, gesture } }
+}
+
+fn gesture_at(place: Vec) -> Gesture? {
+  match workshop.stage {
+    :dipping => :pressing_mold(outline.part_at(workshop.workbench.figure(), place))
+    :filling => :pressing_faucet
+    :playing => none
+  }
 }
 
 pub fn move(event: PointerEvent) {
@@ -45,6 +52,7 @@ pub fn release(event: PointerEvent) {
   held = @touch else return
   if held.id != event.id { return }
   if held.gesture is :pressing_mold(some(part)) { workshop.toggle_soap(part) }
+  if held.gesture == :pressing_faucet { workshop.toggle_pouring(:filling) }
   cancel()
 }
 

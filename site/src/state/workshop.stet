@@ -1,12 +1,30 @@
 // What is on the bench, and the things that a player can do to it.
 import ../paint/skin { Latex }
+import ../rules/glove
 import ../rules/mold { Part }
 import ../world/bench { Bench }
+import ../world/toy { Pouring, Toy }
+
+pub table Stage | label: Str {
+  dipping       | "Dip"
+  filling       | "Fill"
+  playing       | "Squeeze"
+}
 
 pub var workbench = Bench()
 pub var latex = Latex.yellow
 
-pub fn advance(seconds: F64) { @workbench.advance(seconds) }
+// This is none until a glove has been peeled off the mold.
+pub var toy: Toy? = none
+
+pub live stage: Stage = match @toy {
+  none => :dipping
+  some(made) => if made.glove.is_knotted() { :playing } else { :filling }
+}
+
+pub fn advance(seconds: F64) {
+  if edit @toy is some(toy) { toy.advance(seconds) } else { @workbench.advance(seconds) }
+}
 
 pub fn choose_latex(choice: Latex) { @latex = choice }
 
@@ -18,4 +36,26 @@ pub fn hold_mold_at(height: F64) { @workbench.hold_at(height) }
 
 pub fn let_go() { @workbench.let_go() }
 
-pub fn start_over() { @workbench = Bench() }
+pub fn peel() {
+  if glove.peel(@workbench.mold) is some(empty) { @toy = Toy(empty) }
+}
+
+// Starts pouring this way, or stops if it already is.
+pub fn toggle_pouring(pouring: Pouring) {
+  if edit @toy is some(toy) {
+    toy.pour(if toy.pouring == pouring { :stopped } else { pouring })
+  }
+}
+
+pub fn knot() {
+  if edit @toy is some(toy) { toy.knot() }
+}
+
+pub fn untie() {
+  if edit @toy is some(toy) { toy.untie() }
+}
+
+pub fn start_over() {
+  @workbench = Bench()
+  @toy = none
+}

@@ -4,6 +4,8 @@ import ../rules/mold { Part }
 import ../state/workshop
 
 pub view DipPanel() {
+  live is_covered = workshop.workbench.mold.is_covered()
+
   <section class="stack">
     <hgroup>
       <h2>"Dip the mold"</h2>
@@ -27,10 +29,20 @@ pub view DipPanel() {
       for part in mold.parts key part.number() { <SoapButton part={part}/> }
     </div>
     <div class="actions">
-      <button class="primary" on.click={workshop.dip()}>
+      <button class.primary={not @is_covered} on.click={workshop.dip()}>
         <Icon name={icons.arrow_down_to_line}/>"Dip"
       </button>
+      <button
+        class.primary={@is_covered}
+        disabled={not @is_covered or not workshop.workbench.is_at_rest()}
+        on.click={workshop.peel()}
+      >
+        <Icon name={icons.hand}/>"Peel it off"
+      </button>
     </div>
+    if not @is_covered {
+      <small class="muted">"Every part needs a coat before you can peel it off."</small>
+    }
     <div class="row">
       <button class="link" on.click={workshop.start_over()}>"Clean the mold"</button>
     </div>

@@ -1,5 +1,6 @@
 // The canvas, and the loop that moves and paints what's on it.
 import browser
+import ../paint/dangling
 import ../paint/dipping
 import ../paint/strokes { Pen }
 import ../state/pointer
@@ -35,7 +36,18 @@ fn fit(canvas: HTMLCanvasElement, pen: Pen) {
   pen.line_join = :round
 }
 
-fn paint(pen: Pen, time: F64) { dipping.paint(pen, workshop.workbench, workshop.latex, time) }
+fn paint(pen: Pen, time: F64) {
+  match workshop.toy {
+    some(toy) => dangling.paint(pen, toy, workshop.latex, time)
+    none => dipping.paint(pen, workshop.workbench, workshop.latex, time)
+  }
+}
+
+table description(stage: workshop.Stage) -> Str {
+  :dipping => "A hand-shaped mold over a vat of latex"
+  :filling => "An open rubber glove under a faucet"
+  :playing => "A knotted rubber glove"
+}
 
 pub view Scene() {
   // A button that's let go in another window is never reported.
@@ -50,7 +62,7 @@ pub view Scene() {
     width="560"
     height="500"
     role="img"
-    aria-label="A hand-shaped mold over a vat of latex"
+    aria-label={description(workshop.stage)}
     on.pointerdown={pointer.press(event)}
     on.pointermove={pointer.move(event)}
     on.pointerup={pointer.release(event)}

@@ -51,7 +51,7 @@ fn finger_side(hand: Figure, finger: Finger, web: Vec, side: F64) -> List<Vec> {
 
 // From the cuff down to where the fingers begin. `side` is -1 for the thumb's side, and
 // otherwise 1.
-fn palm_side(hand: Figure, side: F64) -> List<Vec> {
+pub fn palm_side(hand: Figure, side: F64) -> List<Vec> {
   palm = hand.palm
   outward = palm.down().perpendicular() * -side
   openness = hand.cuff_radius / figure.open_cuff_radius
@@ -65,12 +65,18 @@ fn palm_side(hand: Figure, side: F64) -> List<Vec> {
     vec(mix(0.36, 0.62, openness), -0.98),
     vec(mix(0.7, 0.74, openness), -0.76),
     vec(0.88, -0.52),
+    vec(0.97, -0.3),
   ]
   if side > 0.0 {
-    curve.extend([vec(0.98, -0.26), vec(1.02, 0), vec(0.99, 0.28)])
+    curve.extend([vec(1.02, 0), vec(0.99, 0.28), vec(0.92, 0.52)])
   }
 
   wrist + curve.map(point => palm.place(vec(point.x * side, point.y)))
+}
+
+// The stretch of palm between the thumb and the index finger.
+pub fn thumb_web(hand: Figure) -> List<Vec> {
+  [hand.palm.place(socket(:thumb).right), hand.palm.place(socket(:index).left)]
 }
 
 pub fn of_palm(hand: Figure) -> List<Vec> {

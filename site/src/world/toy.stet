@@ -1,18 +1,22 @@
 // A glove in the kitchen. This joins the water's rules to the body's motion, and to the player.
 import ../rules/glove { Glove }
 import ../rules/mold { Finger, Part }
+import ./bench
 import ./blob { tick }
 import ./body { Body }
 import ./figure { Figure }
 import ./grip { Grip }
 import ./plane { Vec, center_line, limit, vec }
 
+const on_mold = vec(center_line, bench.raised)
+const peeling_seconds = 1.0
+
 // An open cuff is held here, under the faucet.
 pub const under_faucet = vec(center_line, 138)
 
 // A knotted glove hangs on an elastic cord from here, which is just out of sight.
 pub const hook = vec(center_line, -20)
-pub const cord_length = 55.0
+pub const cord_length = 80.0
 
 const faucet_drops_a_tick = 5
 
@@ -22,11 +26,14 @@ pub data Pull { part: Part, to: Vec }
 
 pub type Toy {
   pub readonly glove: Glove,
-  pub readonly body: Body = Body(under_faucet),
+  pub readonly body: Body = Body(on_mold),
   pub readonly pouring: Pouring = :stopped,
   pub readonly grip: Grip? = none,
   pub readonly pull: Pull? = none,
   pub readonly is_hung: Bool = true,
+  // These say how far the glove is off its mold, and how far the faucet has swung in, from 0 to 1.
+  pub readonly peeled: F64 = 0.0,
+  pub readonly faucet_swing: F64 = 0.0,
   unspent_time: F64 = 0.0,
 }
 
@@ -74,13 +81,21 @@ pub fn Toy.advance(edit self, seconds: F64) {
   @unspent_time += seconds
   while @unspent_time >= tick {
     @unspent_time -= tick
+    @change_scenery()
     @run_faucet()
     @move_water()
     @move_body()
   }
 }
 
+fn Toy.change_scenery(edit self) {
+  @peeled = min(@peeled + tick / peeling_seconds, 1.0)
+  speed = if @peeled > 0.7 and not @glove.is_knotted() { 2.5 } else { -2.5 }
+  @faucet_swing = (@faucet_swing + speed * tick).clamp(0.0, 1.0)
+}
+
 fn Toy.run_faucet(edit self) {
+  if @faucet_swing < 1.0 { return }
   match @pouring {
     :filling if @glove.water() < glove.brim => @glove.pour_in(faucet_drops_a_tick)
     :emptying if @glove.palm.water > 0 => @glove.pour_out(faucet_drops_a_tick)
@@ -117,7 +132,8 @@ fn Toy.move_body(edit self) {
 fn Toy.support(self) -> Vec {
   cuff = @body.cuff
   if not @glove.is_knotted() {
-    return limit(under_faucet - cuff.position, 12.0) * 600_000.0 - cuff.velocity * 7000.0
+    place = on_mold.mix(under_faucet, @peeled.powi(3))
+    return limit(place - cuff.position, 12.0) * 600_000.0 - cuff.velocity * 7000.0
   }
 
   stretch = plane.distance(cuff.position, hook) - cord_length

@@ -66,7 +66,7 @@ test "with a band on the weakest finger, the next weakest balloons" {
 test "the faucet stops at the brim" {
   var toy = Toy(thin_at(:ring))
   toy.pour(:filling)
-  toy.advance(6.0)
+  toy.advance(7.0)
   expect toy.glove.water() == 16_000 and toy.pouring == :stopped
 }
 

@@ -1,0 +1,53 @@
+import test_tabs { BrowserTab, css, wait }
+import ./player { color_at, dip, fill_for, is_watery, open_page, peel, press_at }
+
+with test_tabs
+
+fn at_the_faucet() -> BrowserTab {
+  tab = open_page()
+  dip(tab)
+  peel(tab)
+  tab
+}
+
+fn reading(tab: BrowserTab) -> List<Text> { tab.texts(css(".total, .advice")) }
+
+test "a mold with a bare finger can't be peeled" {
+  tab = open_page()
+  tab.click("Soap the thumb")
+  dip(tab)
+  expect tab.is_disabled("Peel it off")
+  tab.click("Soap the thumb")
+  dip(tab)
+  expect tab.is_enabled("Peel it off")
+}
+
+test "the faucet gives 3,000 drops a second until the brim, and the water shows" {
+  tab = at_the_faucet()
+  expect reading(tab) == ["0 drops", "It's empty."] and tab.is_disabled("Knot the wrist")
+  expect not is_watery(color_at(tab, 290.0, 240.0))
+  fill_for(tab, 4s)
+  wait(1s)
+  expect reading(tab) == ["12,000 drops", "It's plump, and ready to knot."]
+  expect is_watery(color_at(tab, 290.0, 240.0))
+  press_at(tab, 156.0, 390.0)
+  tab.pointer_up()
+  wait(3s)
+  expect reading(tab) == ["16,000 drops", "It's full to the brim."]
+  expect tab.is_disabled("Run the faucet")
+}
+
+test "knotting under a running faucet stops it, and the water can be spilled after untying" {
+  tab = at_the_faucet()
+  tab.click("Run the faucet")
+  wait(3s)
+  tab.click("Knot the wrist")
+  wait(2s)
+  tab.click("Untie it")
+  wait(2s)
+  expect reading(tab) == ["9,000 drops", "It's still floppy. More water makes a better balloon."]
+  tab.click("Spill some out")
+  wait(1s)
+  tab.click("Stop spilling")
+  expect reading(tab)[0] == "6,000 drops"
+}

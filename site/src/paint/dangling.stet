@@ -1,0 +1,76 @@
+// The scene once there's a glove, first under the faucet and then on its cord.
+import browser
+import ../world/figure { Figure }
+import ../world/plane { distance, turn, vec }
+import ../world/toy { Toy, cord_length, hook }
+import ./dipping
+import ./faucet
+import ./kitchen
+import ./skin { Latex, Tint, white }
+import ./strokes { Pen, box, curve, oval, stroke }
+import ./water
+
+const cord_color = "#f4e6c8"
+
+pub fn paint(pen: Pen, toy: Toy, latex: Latex, time: F64) {
+  hand = toy.figure()
+  kitchen.paint_wall(pen)
+  skin.paint_shadow(pen, hand)
+  if toy.peeled < 1.0 { dipping.paint_leaving(pen, latex, toy.peeled, time) }
+  faucet.paint_stream(pen, toy, time)
+  paint_glove(pen, toy, hand, latex, time)
+  if toy.faucet_swing > 0.0 { faucet.paint(pen, toy) }
+  kitchen.paint_counter(pen)
+}
+
+fn paint_glove(pen: Pen, toy: Toy, hand: Figure, latex: Latex, time: F64) {
+  bunched = latex.tint(170.0)
+  if toy.glove.is_knotted() and toy.is_hung { paint_cord(pen, hand) }
+  skin.paint_colors(pen, hand, part => latex.tint(water.wall_microns(toy.glove.chamber(part))))
+  water.paint(pen, hand, toy.glove, latex, toy.body.felt_gravity, time)
+  skin.paint_gloss(pen, hand, bunched.shadow())
+  if toy.glove.is_knotted() {
+    paint_knot(pen, hand, bunched)
+  } else {
+    paint_cuff(pen, hand, bunched)
+    if toy.peeled == 1.0 { paint_clothespins(pen, hand) }
+  }
+}
+
+fn paint_cord(pen: Pen, hand: Figure) {
+  stretch = max(distance(hook, hand.cuff) / cord_length, 1.0)
+  curve(pen, [hook, hand.cuff], 4.5 / stretch.sqrt(), cord_color)
+}
+
+fn paint_knot(pen: Pen, hand: Figure, tint: Tint) {
+  pen.save()
+  pen.translate(hand.cuff.x, hand.cuff.y)
+  pen.rotate(hand.palm.angle)
+  for lean in [-0.55, 0.65, 0.05] {
+    oval(pen, turn(vec(0, -13), lean), vec(5.5, 12), tint.css(), angle: lean)
+    stroke(pen, 1.0, tint.shadow().css())
+  }
+
+  oval(pen, vec(0, 1), vec(11, 8), tint.css(), angle: -0.3)
+  stroke(pen, 1.2, tint.shadow().css())
+  curve(pen, [vec(-3, -6), vec(4, -1), vec(3, 8)], 1.2, tint.shadow().css())
+  oval(pen, vec(-5, 0), vec(1.5, 3), white(0.7), angle: 0.5)
+  pen.restore()
+}
+
+fn paint_cuff(pen: Pen, hand: Figure, tint: Tint) {
+  across = turn(vec(hand.cuff_radius, 0), hand.palm.angle)
+  curve(pen, [hand.cuff - across, hand.cuff + across], 9.0, tint.shadow().css())
+  stroke(pen, 7.0, tint.css())
+  stroke(pen, 1.5, white(0.4))
+}
+
+fn paint_clothespins(pen: Pen, hand: Figure) {
+  for side in [-1.0, 1.0] {
+    pin = hand.cuff + vec(side * 26.0, -20)
+    curve(pen, [pin, vec(pin.x + side * 40.0, -5)], 1.5, cord_color)
+    box(pen, pin + vec(-4, 0), vec(8, 31), "#dcae76", rounding: 2.0)
+    stroke(pen, 0.8, "#8a5a2b")
+    box(pen, pin + vec(-4, 12), vec(8, 2.5), "#6f8790")
+  }
+}

@@ -1,0 +1,59 @@
+import icons { Icon }
+import ../rules/glove { brim }
+import ../state/workshop
+
+// With less than this, a squeeze may run out of water before a finger gives way.
+pub const enough_water = 10_000
+
+fn advice(drops: Int) -> Str {
+  if drops == 0 { return "It's empty." }
+  if drops < enough_water {
+    return "It's still floppy. More water makes a better balloon."
+  }
+
+  if drops < brim { "It's plump, and ready to knot." } else { "It's full to the brim." }
+}
+
+pub view FillPanel() {
+  live drops = workshop.toy?.glove.water() else 0
+  live pouring = workshop.toy?.pouring else :stopped
+
+  <section class="stack">
+    <hgroup>
+      <h2>"Fill it at the faucet"</h2>
+      <p>
+        "Tap the faucet to turn it on and off. Once you knot the wrist, not a drop gets in or out."
+      </p>
+    </hgroup>
+    <p class="total">{@drops.with_noun("drop", "drops")}</p>
+    <progress aria-label="Water in the glove" value={@drops} max={brim}></progress>
+    <p role="status" class="advice">{advice(@drops)}</p>
+    <div class="actions">
+      <button
+        class.primary={@drops < enough_water}
+        disabled={@drops == brim}
+        on.click={workshop.toggle_pouring(:filling)}
+      >
+        <Icon name={icons.droplets}/>
+        if @pouring == :filling { "Stop the faucet" } else { "Run the faucet" }
+      </button>
+      <button
+        class.primary={@drops >= enough_water}
+        disabled={@drops == 0}
+        on.click={workshop.knot()}
+      >
+        <Icon name={icons.ribbon}/>"Knot the wrist"
+      </button>
+    </div>
+    <div class="row">
+      <button
+        class="link"
+        disabled={(workshop.toy?.glove.palm.water else 0) == 0}
+        on.click={workshop.toggle_pouring(:emptying)}
+      >
+        if @pouring == :emptying { "Stop spilling" } else { "Spill some out" }
+      </button>
+      <button class="link" on.click={workshop.start_over()}>"Dip a new glove"</button>
+    </div>
+  </section>
+}
