@@ -96,3 +96,22 @@ canvas:active { cursor: grabbing }
 .coats strong { font-size: 0.8rem }
 .coats strong::first-letter { text-transform: uppercase }
 .coats small { display: flex; align-items: center; gap: 0.25rem; color: var(--muted-foreground) }
+
+.news { font-weight: 700; color: var(--primary-text) }
+
+.gauges :is(td, th) { height: auto; padding: 0.1rem 0.4rem; white-space: nowrap }
+.panel .gauges { margin: 0; padding: 0; width: 100%; border-radius: var(--radius) }
+
+/* The table sets its own widths inline, and those are too wide for the panel. */
+.gauges table { table-layout: auto; min-width: 0 !important; width: 100% !important }
+.gauges :is(th, col) { width: auto !important; min-width: 0 !important }
+.gauges .name { text-transform: capitalize }
+.gauges button { padding-inline: 0.45rem }
+
+.share {
+  min-width: 4.5rem;
+  padding: 0.1rem 0.35rem;
+  border-radius: 5px;
+  background: linear-gradient(rgb(46 166 221 / 0.5) 0 0) no-repeat rgb(46 166 221 / 0.1);
+  font-variant-numeric: tabular-nums;
+}

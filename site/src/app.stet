@@ -1,6 +1,7 @@
 import ./state/workshop
 import ./views/dip_panel { DipPanel }
 import ./views/fill_panel { FillPanel }
+import ./views/play_panel { PlayPanel }
 import ./views/scene { Scene }
 
 view Page() {
@@ -18,7 +19,7 @@ view Page() {
       match workshop.stage {
         :dipping => <DipPanel/>
         :filling => <FillPanel/>
-        :playing => <button on.click={workshop.untie()}>"Untie it"</button>
+        :playing => <PlayPanel/>
       }
     </div>
   </main>

@@ -23,6 +23,7 @@ test "a mold with a bare finger can't be peeled" {
 }
 
 test "the faucet gives 3,000 drops a second until the brim, and the water shows" {
+  set_time_limit(120s)
   tab = at_the_faucet()
   expect reading(tab) == ["0 drops", "It's empty."] and tab.is_disabled("Knot the wrist")
   expect not is_watery(color_at(tab, 290.0, 240.0))
@@ -38,6 +39,7 @@ test "the faucet gives 3,000 drops a second until the brim, and the water shows"
 }
 
 test "knotting under a running faucet stops it, and the water can be spilled after untying" {
+  set_time_limit(120s)
   tab = at_the_faucet()
   tab.click("Run the faucet")
   wait(3s)

@@ -43,3 +43,24 @@ pub fn fill_for(tab: BrowserTab, time: Duration) {
 }
 
 pub fn is_watery(color: TestColor) -> Bool { color.b > color.r and color.b > 190 }
+
+// A knotted glove with 12,000 drops, which has one coat on this finger and three everywhere else.
+pub fn with_glove(thin: Str) -> BrowserTab {
+  tab = open_page()
+  dip(tab)
+  tab.click("Soap the {thin}")
+  dip(tab)
+  dip(tab)
+  peel(tab)
+  fill_for(tab, 4s)
+  tab.click("Knot the wrist")
+  wait(3s)
+  tab
+}
+
+// The drops in the palm, and then in each finger from the thumb.
+pub fn shares(tab: BrowserTab) -> List<Int> {
+  tab.texts(css(".share")).map(text => text.replace(",", "").to_int() else panic("it's no number"))
+}
+
+pub fn news(tab: BrowserTab) -> Text { tab.texts(css(".news")).join("") }

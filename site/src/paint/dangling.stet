@@ -1,13 +1,16 @@
 // The scene once there's a glove, first under the faucet and then on its cord.
 import browser
+import ../rules/mold { Part }
+import ../world/body { fullness }
 import ../world/figure { Figure }
-import ../world/plane { distance, turn, vec }
+import ../world/plane { Vec, distance, turn, vec }
 import ../world/toy { Toy, cord_length, hook }
 import ./dipping
 import ./faucet
 import ./kitchen
 import ./skin { Latex, Tint, white }
 import ./strokes { Pen, box, curve, oval, stroke }
+import ./tongs
 import ./water
 
 const cord_color = "#f4e6c8"
@@ -18,7 +21,9 @@ pub fn paint(pen: Pen, toy: Toy, latex: Latex, time: F64) {
   skin.paint_shadow(pen, hand)
   if toy.peeled < 1.0 { dipping.paint_leaving(pen, latex, toy.peeled, time) }
   faucet.paint_stream(pen, toy, time)
+  for part in mold.parts { tongs.paint_arms(pen, hand, part, toy.pinch(part)) }
   paint_glove(pen, toy, hand, latex, time)
+  for part in mold.parts { tongs.paint_pads(pen, hand, part, toy.pinch(part)) }
   if toy.faucet_swing > 0.0 { faucet.paint(pen, toy) }
   kitchen.paint_counter(pen)
 }
@@ -26,15 +31,35 @@ pub fn paint(pen: Pen, toy: Toy, latex: Latex, time: F64) {
 fn paint_glove(pen: Pen, toy: Toy, hand: Figure, latex: Latex, time: F64) {
   bunched = latex.tint(170.0)
   if toy.glove.is_knotted() and toy.is_hung { paint_cord(pen, hand) }
-  skin.paint_colors(pen, hand, part => latex.tint(water.wall_microns(toy.glove.chamber(part))))
-  water.paint(pen, hand, toy.glove, latex, toy.body.felt_gravity, time)
-  skin.paint_gloss(pen, hand, bunched.shadow())
+  skin.paint(
+    pen,
+    hand,
+    part => latex.tint(wall_microns(toy, part)),
+    (part, edges) => {
+      water.paint(pen, toy, hand, part, time)
+      paint_wall(pen, edges, wall_microns(toy, part), latex)
+    },
+  )
+
   if toy.glove.is_knotted() {
     paint_knot(pen, hand, bunched)
   } else {
     paint_cuff(pen, hand, bunched)
     if toy.peeled == 1.0 { paint_clothespins(pen, hand) }
   }
+}
+
+// Rubber thins as it stretches.
+fn wall_microns(toy: Toy, part: Part) -> F64 {
+  chamber = toy.glove.chamber(part)
+  F64(chamber.thickness) / max(fullness(chamber), 1.0).pow(0.1)
+}
+
+// A wall is drawn far thicker than life, so that the thin parts can be told from the thick.
+fn paint_wall(pen: Pen, edges: [List<Vec>], microns: F64, latex: Latex) {
+  skin.trace_edges(pen, edges)
+  stroke(pen, microns * 0.06 + 3.0, latex.tint(microns).css(opacity: 0.3))
+  stroke(pen, microns * 0.06, latex.tint(microns).css())
 }
 
 fn paint_cord(pen: Pen, hand: Figure) {

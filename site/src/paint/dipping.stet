@@ -19,8 +19,7 @@ pub fn paint(pen: Pen, bench: Bench, latex: Latex, time: F64) {
   kitchen.paint_wall(pen)
   box(pen, vec(vat_left + 13.0, vat_rim + 10.0), vec(vat_width, 220), kitchen.shade, rounding: 8.0)
   skin.paint_shadow(pen, hand)
-  skin.paint_colors(pen, hand, part => coated(latex, bench.mold.coats(part)))
-  skin.paint_gloss(pen, hand, coated(latex, bench.mold.coats(:palm)).shadow())
+  skin.paint(pen, hand, part => coated(latex, bench.mold.coats(part)), (_, _) => {})
   paint_handle(pen, hand.cuff)
   paint_drips(pen, bench, latex, time)
   for part in mold.parts {
@@ -35,8 +34,7 @@ pub fn paint(pen: Pen, bench: Bench, latex: Latex, time: F64) {
 // The bare mold lifts away and the vat sinks, as `peeled` goes from 0 to 1.
 pub fn paint_leaving(pen: Pen, latex: Latex, peeled: F64, time: F64) {
   hand = figure.at_rest(vec(center_line, bench.raised - 260.0 * peeled.powi(2)), 0.0)
-  skin.paint_colors(pen, hand, _ => porcelain)
-  skin.paint_gloss(pen, hand, porcelain.shadow())
+  skin.paint(pen, hand, _ => porcelain, (_, _) => {})
   paint_handle(pen, hand.cuff)
   pen.save()
   pen.translate(0, 260.0 * peeled)

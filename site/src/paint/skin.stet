@@ -28,64 +28,76 @@ pub fn Latex.tint(self, microns: F64) -> Tint {
   Tint { hue: @hue + 4.0 - 16.0 * depth, saturation: 96.0, lightness: 86.0 - 40.0 * depth }
 }
 
-pub fn trace_hand(pen: Pen, hand: Figure) {
-  pen.begin_path()
-  trace_curve(pen, outline.of_hand(hand))
-  pen.close_path()
-}
-
 pub fn paint_shadow(pen: Pen, hand: Figure) {
-  pen.save()
-  pen.translate(13, 10)
-  trace_hand(pen, hand)
+  pen.begin_path()
+  trace_curve(pen, outline.of_hand(hand).map(point => point + vec(13, 10)))
   pen.fill_style = kitchen.shade
   pen.fill()
-  pen.restore()
 }
 
-// Each finger's color fades in from the palm's, so that the hand looks like one piece.
-pub fn paint_colors(pen: Pen, hand: Figure, tint: fn(Part) -> Tint) {
-  trace_hand(pen, hand)
-  pen.fill_style = tint(:palm).css()
-  pen.fill()
-  for finger in Finger.all {
-    color = tint(:finger(finger))
-    from = outline.section(hand, finger, 0.04).center
-    to = outline.section(hand, finger, 0.32).center
-    pen.fill_style = fade(pen, from, color.css(opacity: 0.0), to, color.css())
+// Paints the palm and then each finger, with the fattest in front. `paint_inside` can add to a part
+// before it's shaded. It's given the part's edges, and can't paint outside them.
+pub fn paint(pen: Pen, hand: Figure, tint: fn(Part) -> Tint, paint_inside: fn(Part, [List<Vec>])) {
+  fingers = Finger.all.sorted_by(finger => hand.bulb(finger).radius)
+  for part in [Part.palm] + fingers.map(finger => Part.finger(finger)) {
+    (shape, edges) = shape_and_edges(hand, part)
+    shadow = tint(part).shadow()
+    pen.save()
     pen.begin_path()
-    trace_curve(pen, outline.of_finger(hand, finger))
+    trace_curve(pen, shape)
+    pen.fill_style = blend(pen, hand, part, tint(:palm), tint(part))
     pen.fill()
+
+    // What's inside a finger reaches a little way into the palm, which hides the seam.
+    if part is :finger(finger) {
+      inside_palm = hand.palm.root(finger).mix(hand.palm.center, 0.15)
+      pen.line_to(inside_palm.x, inside_palm.y)
+    }
+
+    pen.clip()
+    paint_inside(part, edges)
+    trace_edges(pen, edges)
+    for width in [5.0, 11.0, 18.0] { stroke(pen, width, shadow.css(opacity: 0.05)) }
+    paint_highlight(pen, hand, part)
+    pen.restore()
+    trace_edges(pen, edges)
+    stroke(pen, 1.4, shadow.css())
   }
 }
 
-pub fn paint_gloss(pen: Pen, hand: Figure, shadow: Tint) {
-  pen.save()
-  trace_hand(pen, hand)
-  stroke(pen, 1.6, shadow.css())
-  pen.clip()
-  paint_highlights(pen, hand)
-
-  // The edge is shifted toward the light, so that more of each stroke falls on the far side.
-  pen.translate(-2, -2)
-  trace_hand(pen, hand)
-  for width in [4.0, 7.0, 11.0, 16.0, 22.0] { stroke(pen, width, shadow.css(opacity: 0.055)) }
-  pen.restore()
+// A part has no edge where it joins another.
+fn shape_and_edges(hand: Figure, part: Part) -> (List<Vec>, List<List<Vec>>) {
+  :finger(finger) = part else return (outline.of_palm(hand), outline.palm_edges(hand))
+  edge = outline.of_finger(hand, finger)
+  (edge, [edge])
 }
 
-fn paint_highlights(pen: Pen, hand: Figure) {
-  paint_glint(pen, hand.palm.center, hand.palm.radii.x * (1.0 - 0.45 * hand.palm.pinch), 0.6)
-  for finger in Finger.all {
-    bulb = hand.bulb(finger)
-    roundness = progress(bulb.radius, 16.0, 26.0)
-    streak = [0.45, 0.65, 0.85, 1.0].map(along => {
-      cut = outline.section(hand, finger, along)
-      cut.center + vec(-0.4, -0.3) * cut.across.length()
-    })
+pub fn trace_edges(pen: Pen, edges: [List<Vec>]) {
+  pen.begin_path()
+  for edge in edges { trace_curve(pen, edge) }
+}
 
-    curve(pen, streak, 3.0, white(0.6 * (1.0 - roundness)))
-    paint_glint(pen, bulb.center, bulb.radius * 0.9, 0.8 * roundness)
+// A finger's color fades in from the palm's, so that the hand looks like one piece.
+fn blend(pen: Pen, hand: Figure, part: Part, palm: Tint, own: Tint) -> CanvasGradient {
+  root = if part is :finger(finger) { hand.palm.root(finger) } else { hand.cuff }
+  fade(pen, root, palm.css(), root.mix(hand.center(part), 0.3), own.css())
+}
+
+fn paint_highlight(pen: Pen, hand: Figure, part: Part) {
+  :finger(finger) = part else {
+    paint_glint(pen, hand.palm.center, hand.palm.radii.x * (1.0 - 0.45 * hand.palm.pinch), 0.6)
+    return
   }
+
+  bulb = hand.bulb(finger)
+  roundness = progress(bulb.radius, 16.0, 26.0)
+  streak = [0.45, 0.65, 0.85, 1.0].map(along => {
+    cut = outline.section(hand, finger, along)
+    cut.center + vec(-0.3, -0.25) * cut.across.length()
+  })
+
+  curve(pen, streak, 3.0, white(0.6 * (1.0 - roundness)))
+  paint_glint(pen, bulb.center, bulb.radius, 0.8 * roundness)
 }
 
 fn paint_glint(pen: Pen, center: Vec, radius: F64, strength: F64) {

@@ -51,6 +51,10 @@ pub fn Glove.chamber(self, part: Part) -> Chamber {
   }
 }
 
+pub fn Glove.balloons(self) -> List<Finger> {
+  Finger.all.filter(finger => @finger(finger).is_ballooned())
+}
+
 pub fn Glove.pour_in(edit self, drops: Drops) {
   claim if old @is_knotted() { identical(self, old self) }
   claim if not old @is_knotted() { @water() == min(old @water() + drops, brim) }

@@ -4,10 +4,6 @@ fn push_evenly(edit glove: Glove, push: Int, ticks: Int) {
   for _ in 0..ticks { glove.flow([push, push, push, push, push]) }
 }
 
-fn balloons(glove: Glove) -> List<Finger> {
-  Finger.all.filter(finger => glove.finger(finger).is_ballooned())
-}
-
 test "a bare mold gives no glove" { expect peel(Mold()) is none }
 
 test "each part is as thick as its own coats" {
@@ -21,15 +17,15 @@ test "whichever finger is thin balloons alone, and stays so at a push that didn'
   var glove = thin_at(thin)
   glove.pour_in(12_000)
   push_evenly(edit glove, 700, 1000)
-  expect balloons(glove) == []
+  expect glove.balloons() == []
 
   for push in 700..4000 by 10 {
-    if balloons(glove).is_empty() { push_evenly(edit glove, push, 10) }
+    if glove.balloons().is_empty() { push_evenly(edit glove, push, 10) }
   }
 
   push_evenly(edit glove, 2000, 200)
   push_evenly(edit glove, 700, 3000)
-  expect balloons(glove) == [thin]
+  expect glove.balloons() == [thin]
 }
 
 type Step = pour_in(u16) | pour_out(u16) | band(Finger, Bool) | flow(i16, i16, i16, i16, i16)

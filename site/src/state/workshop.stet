@@ -3,6 +3,8 @@ import ../paint/skin { Latex }
 import ../rules/glove
 import ../rules/mold { Part }
 import ../world/bench { Bench }
+import ../world/figure { Figure }
+import ../world/plane { Vec }
 import ../world/toy { Pouring, Toy }
 
 pub table Stage | label: Str {
@@ -22,6 +24,8 @@ pub live stage: Stage = match @toy {
   some(made) => if made.glove.is_knotted() { :playing } else { :filling }
 }
 
+pub fn hand() -> Figure { @toy?.figure() else @workbench.figure() }
+
 pub fn advance(seconds: F64) {
   if edit @toy is some(toy) { toy.advance(seconds) } else { @workbench.advance(seconds) }
 }
@@ -34,7 +38,10 @@ pub fn toggle_soap(part: Part) { @workbench.toggle_soap(part) }
 
 pub fn hold_mold_at(height: F64) { @workbench.hold_at(height) }
 
-pub fn let_go() { @workbench.let_go() }
+pub fn let_go() {
+  @workbench.let_go()
+  if edit @toy is some(toy) { toy.let_go() }
+}
 
 pub fn peel() {
   if glove.peel(@workbench.mold) is some(empty) { @toy = Toy(empty) }
@@ -53,6 +60,22 @@ pub fn knot() {
 
 pub fn untie() {
   if edit @toy is some(toy) { toy.untie() }
+}
+
+pub fn start_squeezing(part: Part) {
+  if edit @toy is some(toy) { toy.squeeze(part) }
+}
+
+pub fn squeeze_for_a_while(part: Part) {
+  if edit @toy is some(toy) { toy.squeeze(part, seconds: 3.0) }
+}
+
+pub fn drag(part: Part, to: Vec) {
+  if edit @toy is some(toy) { toy.drag(part, to) }
+}
+
+pub fn toggle_cord() {
+  if edit @toy is some(toy) { toy.toggle_cord() }
 }
 
 pub fn start_over() {

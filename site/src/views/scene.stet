@@ -50,14 +50,6 @@ table description(stage: workshop.Stage) -> Str {
 }
 
 pub view Scene() {
-  // A button that's let go in another window is never reported.
-  task let_go_on_leaving {
-    loop {
-      await Window.wait_for(["blur"])
-      pointer.cancel()
-    }
-  }
-
   <canvas
     width="560"
     height="500"

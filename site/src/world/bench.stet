@@ -7,7 +7,7 @@ pub const latex_level = 272.0
 
 // These are heights of the mold's cuff.
 pub const raised = 44.0
-pub const lowered = latex_level
+pub const lowered = 248.0
 
 const dipping_speed = 480.0
 

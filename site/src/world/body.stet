@@ -49,10 +49,12 @@ fn Body.frame(self, glove: Glove) -> Palm {
 }
 
 pub fn Body.figure(self, glove: Glove) -> Figure {
+  // No air gets into a knotted glove, so its palm caves in as it empties.
+  collapse = if glove.is_knotted() { 0.7 * max(1.0 - fullness(glove.palm), 0.0) } else { 0.0 }
   Figure {
     cuff: @cuff.position,
     cuff_radius: if glove.is_knotted() { 4.0 } else { figure.open_cuff_radius },
-    palm: Palm { ..@frame(glove), strain: @palm.strain },
+    palm: Palm { ..@frame(glove), strain: @palm.strain, pinch: collapse },
     bulbs: @bulbs.map(bulb => Bulb {
       center: bulb.position,
       radius: bulb.radius,
@@ -122,7 +124,7 @@ fn Body.join_finger(edit self, frame: Palm, finger: Finger, part: Chamber) {
 
   // It's easy to bend, though less so as the water firms it up.
   home = root + frame.aim(finger) * reach
-  firmness = 1200.0 + 5000.0 * min(fullness(part), 1.0) + 4.0 * F64(part.pressure())
+  firmness = 1200.0 + 11_000.0 * min(fullness(part), 1.0) + 4.0 * F64(part.pressure())
   bending = (bulb.position - home) * firmness + slip * (60.0 + 2.5 * bulb.mass)
   bulb.force -= bending
   @push_palm(home, bending)

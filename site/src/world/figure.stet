@@ -32,13 +32,14 @@ pub fn palm_radii(fullness: F64) -> Vec {
 }
 
 pub fn bulb_radius(finger: Finger, fullness: F64) -> F64 {
-  swelling = if fullness < 1.0 { mix(0.7, 1.0, fullness) } else { fullness.pow(0.58) }
+  swelling = if fullness < 1.0 { mix(0.7, 1.0, fullness) } else { fullness.pow(0.63) }
   F64(finger.width) / 2.0 * swelling
 }
 
 // The distance from a finger's root to the center of its bulb.
 pub fn reach(finger: Finger, fullness: F64) -> F64 {
-  (F64(finger.length) - F64(finger.width) / 2.0) + 1.3 * max(fullness - 1.0, 0.0)
+  unstretched = F64(finger.length) - F64(finger.width) / 2.0
+  max(unstretched + 0.8 * max(fullness - 1.0, 0.0), 1.4 * bulb_radius(finger, fullness))
 }
 
 // Stretches an offset along one axis and flattens it along the other, which keeps its area.

@@ -5,8 +5,13 @@ import ./blob { tick }
 import ./body { fullness }
 import ./plane { progress }
 
-const pascals_a_second = 2600.0
 const hardest = 9000.0
+
+// The same effort presses harder on something small.
+table pascals_a_second(part: Part) -> F64 {
+  :palm      => 2600.0
+  :finger(_) => 5500.0
+}
 
 // The tongs lose their hold as water escapes them. That's why the pressure drops when one finger
 // gives way, and the others shrink back.
@@ -22,5 +27,6 @@ pub fn Grip.tighten(edit self, held: Chamber) {
 
   // There's less and less to press on as the part goes flat.
   most = hardest * progress(fullness(held), 0.3, 0.7)
-  @pressure = (@pressure + pascals_a_second * tick - pascals_lost_a_drop * escaped).clamp(0.0, most)
+  gain = pascals_a_second(@part) * tick - pascals_lost_a_drop * escaped
+  @pressure = (@pressure + gain).clamp(0.0, most)
 }

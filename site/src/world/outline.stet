@@ -14,7 +14,7 @@ pub data Section { center: Vec, across: Vec }
 pub fn section(hand: Figure, finger: Finger, along: F64) -> Section {
   bulb = hand.bulb(finger)
   root = hand.palm.root(finger)
-  knuckle = root + hand.palm.aim(finger) * (0.3 * distance(root, bulb.center))
+  knuckle = root + hand.palm.aim(finger) * (0.42 * distance(root, bulb.center))
   (near, far) = (root.mix(knuckle, along), knuckle.mix(bulb.center, along))
   neck = min(F64(finger.width) / 2.0 * hand.palm.radii.x / 46.0, bulb.radius)
   radius = mix(neck, bulb.radius, (along * pi / 2.0).sin().pow(1.4))
@@ -35,8 +35,11 @@ pub fn of_finger(hand: Figure, finger: Finger) -> List<Vec> {
 
   left = finger_side(hand, finger, socket(finger).left, 1.0)
   right = finger_side(hand, finger, socket(finger).right, -1.0)
-  left + tip + right.reversed()
+  (left + tip + right.reversed()).map(flattened)
 }
+
+// Rubber that's pressed against the counter lies flat on it.
+fn flattened(point: Vec) -> Vec { vec(point.x, min(point.y, plane.counter_top)) }
 
 fn finger_side(hand: Figure, finger: Finger, web: Vec, side: F64) -> List<Vec> {
   start = section(hand, finger, 0.0)
@@ -51,7 +54,7 @@ fn finger_side(hand: Figure, finger: Finger, web: Vec, side: F64) -> List<Vec> {
 
 // From the cuff down to where the fingers begin. `side` is -1 for the thumb's side, and
 // otherwise 1.
-pub fn palm_side(hand: Figure, side: F64) -> List<Vec> {
+fn palm_side(hand: Figure, side: F64) -> List<Vec> {
   palm = hand.palm
   outward = palm.down().perpendicular() * -side
   openness = hand.cuff_radius / figure.open_cuff_radius
@@ -71,12 +74,18 @@ pub fn palm_side(hand: Figure, side: F64) -> List<Vec> {
     curve.extend([vec(1.02, 0), vec(0.99, 0.28), vec(0.92, 0.52)])
   }
 
-  wrist + curve.map(point => palm.place(vec(point.x * side, point.y)))
+  wrist + curve.map(point => flattened(palm.place(vec(point.x * side, point.y))))
 }
 
-// The stretch of palm between the thumb and the index finger.
-pub fn thumb_web(hand: Figure) -> List<Vec> {
-  [hand.palm.place(socket(:thumb).right), hand.palm.place(socket(:index).left)]
+// The palm's two sides, and the webs between its fingers.
+pub fn palm_edges(hand: Figure) -> List<List<Vec>> {
+  var edges: List<List<Vec>> = [palm_side(hand, -1.0), palm_side(hand, 1.0)]
+  for i in 1..Finger.all.size {
+    web = [socket(Finger.all[i - 1]).right, socket(Finger.all[i]).left]
+    edges.push(web.map(point => hand.palm.place(point)))
+  }
+
+  edges
 }
 
 pub fn of_palm(hand: Figure) -> List<Vec> {

@@ -34,12 +34,23 @@ pub type Toy {
   // These say how far the glove is off its mold, and how far the faucet has swung in, from 0 to 1.
   pub readonly peeled: F64 = 0.0,
   pub readonly faucet_swing: F64 = 0.0,
+  // This is how far the tongs have closed on each part, which trails the grip so as to look smooth.
+  pinches: List<F64> = List.filled(6, 0.0),
+  // A hold that a button began ends by itself, after this many seconds.
+  release_in: F64? = none,
   unspent_time: F64 = 0.0,
 }
 
 pub fn Toy.new(take glove: Glove) -> Toy { Toy { glove } }
 
-pub fn Toy.figure(self) -> Figure { @body.figure(@glove) }
+pub fn Toy.figure(self) -> Figure {
+  var hand = @body.figure(@glove)
+  hand.palm.pinch = max(hand.palm.pinch, @pinch(:palm))
+  for finger in Finger.all { hand.bulbs[Int(finger)].pinch = @pinch(:finger(finger)) }
+  hand
+}
+
+pub fn Toy.pinch(self, part: Part) -> F64 { @pinches[part.number()] }
 
 pub fn Toy.pour(edit self, pouring: Pouring) {
   if not @glove.is_knotted() { @pouring = pouring }
@@ -62,8 +73,9 @@ pub fn Toy.toggle_band(edit self, finger: Finger) {
 
 pub fn Toy.toggle_cord(edit self) { @is_hung = not @is_hung }
 
-pub fn Toy.squeeze(edit self, part: Part) {
+pub fn Toy.squeeze(edit self, part: Part, seconds: F64? = none) {
   @let_go()
+  @release_in = seconds
   @grip = Grip(part, @glove.chamber(part))
 }
 
@@ -75,6 +87,7 @@ pub fn Toy.drag(edit self, part: Part, to: Vec) {
 pub fn Toy.let_go(edit self) {
   @grip = none
   @pull = none
+  @release_in = none
 }
 
 pub fn Toy.advance(edit self, seconds: F64) {
@@ -83,6 +96,7 @@ pub fn Toy.advance(edit self, seconds: F64) {
     @unspent_time -= tick
     @change_scenery()
     @run_faucet()
+    @move_hands()
     @move_water()
     @move_body()
   }
@@ -107,8 +121,19 @@ fn Toy.squeeze_on(self, part: Part) -> F64 {
   if @grip is some(grip) and grip.part == part { grip.pressure } else { 0.0 }
 }
 
-fn Toy.move_water(edit self) {
+fn Toy.move_hands(edit self) {
+  if @release_in is some(seconds) {
+    if seconds > 0.0 { @release_in = seconds - tick } else { @let_go() }
+  }
+
   if edit @grip is some(grip) { grip.tighten(@glove.chamber(grip.part)) }
+  for i, part in mold.parts {
+    (goal, lag) = if @grip?.part == part { (1.0, 0.6) } else { (0.0, 0.08) }
+    @pinches[i] = plane.mix(@pinches[i], goal, tick / lag)
+  }
+}
+
+fn Toy.move_water(edit self) {
   pushes = Finger.all.map(finger => {
     push = @squeeze_on(:palm) - @squeeze_on(:finger(finger)) + @body.head(finger)
     push.to_int_clamped(-100_000, 100_000)

@@ -9,10 +9,6 @@ fn hung(take empty: Glove, drops: Int) -> Toy {
   toy
 }
 
-fn balloons(toy: Toy) -> List<Finger> {
-  Finger.all.filter(finger => toy.glove.finger(finger).is_ballooned())
-}
-
 fn squeeze_and_rest(edit toy: Toy, part: Part) {
   toy.squeeze(part)
   toy.advance(2.8)
@@ -23,14 +19,11 @@ fn squeeze_and_rest(edit toy: Toy, part: Part) {
 test "a squeeze balloons whichever finger is thin, which stays so until it's squeezed back" {
   thin = Finger.all[each(0..5)]
   var toy = hung(thin_at(thin), 12_000)
-  expect balloons(toy) == []
+  expect toy.glove.balloons() == []
   squeeze_and_rest(edit toy, :palm)
-  expect balloons(toy) == [thin] and toy.glove.finger(thin).fullness() > 10_000
-  toy.squeeze(:finger(thin))
-  toy.advance(4.0)
-  toy.let_go()
-  toy.advance(3.0)
-  expect balloons(toy) == [] and toy.glove.water() == 12_000
+  expect toy.glove.balloons() == [thin] and toy.glove.finger(thin).fullness() > 10_000
+  squeeze_and_rest(edit toy, :finger(thin))
+  expect toy.glove.balloons() == [] and toy.glove.water() == 12_000
 }
 
 test "the finger balloons at the others' expense" {
@@ -38,9 +31,9 @@ test "the finger balloons at the others' expense" {
   toy.squeeze(:palm)
   toy.advance(1.2)
   before = toy.glove
-  expect balloons(toy) == []
+  expect toy.glove.balloons() == []
   toy.advance(0.5)
-  expect balloons(toy) == [:middle]
+  expect toy.glove.balloons() == [:middle]
   for other in [Finger.thumb, :index, :ring, :little] {
     expect toy.glove.finger(other).water * 5 < before.finger(other).water * 4
   }
@@ -60,7 +53,7 @@ test "with a band on the weakest finger, the next weakest balloons" {
   toy.toggle_band(:ring)
   share = toy.glove.finger(:ring).water
   squeeze_and_rest(edit toy, :palm)
-  expect balloons(toy) == [:index] and toy.glove.finger(:ring).water == share
+  expect toy.glove.balloons() == [:index] and toy.glove.finger(:ring).water == share
 }
 
 test "the faucet stops at the brim" {

@@ -1,0 +1,61 @@
+import test_tabs { css, wait }
+import ./player { canvas, color_at, is_watery, move_to, news, press_at, scale, shares, with_glove }
+
+with test_tabs
+
+test "holding the palm balloons the thin finger, which stays until it's squeezed back" {
+  set_time_limit(120s)
+  tab = with_glove("ring finger")
+  expect tab.texts(css("td.strength")).join(", ")
+    == "1.2 kPa, 4.0 kPa, 4.6 kPa, 4.4 kPa, 3.0 kPa, 5.3 kPa"
+  expect news(tab) == "No finger has ballooned." and not is_watery(color_at(tab, 295.0, 385.0))
+
+  press_at(tab, 280.0, 215.0)
+  wait(2500ms)
+  tab.pointer_up()
+  wait(4s)
+  expect news(tab) == "Look at the ring finger go!" and is_watery(color_at(tab, 295.0, 385.0))
+  expect shares(tab)[4] > 6000 and shares(tab).sum() == 12_000
+  expect tab.is_visible("12,000 drops, knotted in")
+
+  tab.click("Squeeze the ring finger")
+  wait(5s)
+  expect news(tab) == "No finger has ballooned."
+  expect 437 < shares(tab)[4] < 700 and shares(tab).sum() == 12_000
+}
+
+test "a drag carries the glove, and doesn't squeeze it" {
+  set_time_limit(120s)
+  tab = with_glove("ring finger")
+  press_at(tab, 280.0, 215.0)
+  move_to(tab, 120.0, 250.0)
+  wait(3s)
+  expect is_watery(color_at(tab, 130.0, 230.0)) and not is_watery(color_at(tab, 280.0, 215.0))
+  expect news(tab) == "No finger has ballooned."
+}
+
+test "an interrupted touch lets go, but a second finger lifting doesn't" {
+  set_time_limit(120s)
+  tab = with_glove("thumb")
+  (x, y) = (280.0 * scale(tab), 215.0 * scale(tab))
+  tab.finger_down(canvas, x, y)
+  tab.cancel_touch()
+  wait(2s)
+  expect news(tab) == "No finger has ballooned."
+  tab.finger_down(canvas, x, y)
+  tab.finger_down(canvas, x + 150.0, y, finger: 2)
+  tab.finger_up(finger: 2)
+  wait(2s)
+  expect news(tab) == "Look at the thumb go!"
+}
+
+test "a dropped glove can be hung up again" {
+  set_time_limit(120s)
+  tab = with_glove("thumb")
+  tab.click("Drop")
+  wait(1500ms)
+  expect not is_watery(color_at(tab, 280.0, 215.0))
+  tab.click("Hang up")
+  wait(6s)
+  expect is_watery(color_at(tab, 280.0, 215.0)) and shares(tab).sum() == 12_000
+}

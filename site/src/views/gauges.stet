@@ -1,0 +1,56 @@
+// The table of where the water is.
+import fields
+import extra/data_table
+import ../rules/glove { Glove }
+import ../rules/mold
+import ../state/workshop
+
+pub data Gauge { number: Int, name: Text, strength: Text, water: Int, percent: Int }
+pub Gauge is fields.Fields
+
+fn gauges_of(glove: Glove) -> List<Gauge> {
+  mold.parts.map(part => {
+    chamber = glove.chamber(part)
+    Gauge {
+      number: part.number(),
+      name: part.label().cut(' ').0,
+      strength: "{(F64(chamber.strength()) / 1000.0).to_fixed(1)} kPa",
+      water: chamber.water,
+      percent: 100 * chamber.water / max(glove.water(), 1),
+    }
+  })
+}
+
+pub view Gauges() {
+  live rows = workshop.toy.map(toy => gauges_of(toy.glove)) else []
+  live columns = [
+    data_table.column("name", "Part", sortable: false, cell_class: "name"),
+    data_table.column("strength", "Gives at", sortable: false, cell_class: "strength"),
+    data_table.column("water", "Drops", sortable: false, numeric: true),
+    data_table.column("actions", "Try", sortable: false, has_data: false),
+  ]
+  live table = data_table.table(@rows, row => row.name, @columns, is_paged: false)
+
+  <data_table.Table table={@table} label="Where the water is" cards={false} class="gauges">
+    view cell(row, field) {
+      match field {
+        "name" => "{row.name}"
+        "strength" => "{row.strength}"
+        "water" => <div class="share" style.background-size="{row.percent}% 100%">
+          {row.water.with_commas()}
+        </div>
+        else => <PartButtons part={mold.parts[row.number]}/>
+      }
+    }
+  </data_table.Table>
+}
+
+view PartButtons(part: mold.Part) {
+  <button
+    class="ghost small"
+    aria-label="Squeeze the {part.label()}"
+    on.click={workshop.squeeze_for_a_while(part)}
+  >
+    "Squeeze"
+  </button>
+}

@@ -1,0 +1,47 @@
+import icons { Icon }
+import ../rules/mold { Finger }
+import ../state/workshop
+import ./fill_panel { enough_water }
+import ./gauges { Gauges }
+
+fn news(balloons: [Finger], drops: Int) -> Text {
+  names = balloons.map(finger => "the {finger.label}")
+  match names {
+    [] if drops < enough_water => "No finger has ballooned. It may need more water."
+    [] => "No finger has ballooned."
+    [only] => "Look at {only} go!"
+    else => "Look at {names[..names.size - 1].join(", ")} and {names[names.size - 1]} go!"
+  }
+}
+
+pub view PlayPanel() {
+  live drops = workshop.toy?.glove.water() else 0
+  live balloons = workshop.toy?.glove.balloons() else []
+  live is_hung = workshop.toy?.is_hung else true
+
+  <section class="stack">
+    <hgroup>
+      <h2>"{@drops.with_noun("drop", "drops")}, knotted in"</h2>
+      <p>"Press and hold any part to squeeze it. Drag it to swing it about."</p>
+    </hgroup>
+    <div class="actions">
+      <button class="primary" on.click={workshop.squeeze_for_a_while(:palm)}>
+        <Icon name={icons.grab}/>"Squeeze"
+      </button>
+      <button on.click={workshop.toggle_cord()}>
+        if @is_hung { "Drop" } else { "Hang up" }
+      </button>
+    </div>
+    <p role="status" class="news">{news(@balloons, @drops)}</p>
+    <Gauges/>
+    <div class="row">
+      <button class="link" on.click={workshop.untie()}>"Untie it"</button>
+      <button class="link" on.click={workshop.start_over()}>"Dip a new glove"</button>
+    </div>
+  </section>
+}
+
+expect news([], 9999) == "No finger has ballooned. It may need more water."
+
+expect news([:thumb, :index, :ring], 12_000)
+  == "Look at the thumb, the index finger and the ring finger go!"
