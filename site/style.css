@@ -108,6 +108,8 @@ canvas:active { cursor: grabbing }
 .gauges .name { text-transform: capitalize }
 .gauges button { padding-inline: 0.45rem }
 
+.gauges .band[aria-pressed=true] { background: #c92f2f; color: white }
+
 .share {
   min-width: 4.5rem;
   padding: 0.1rem 0.35rem;

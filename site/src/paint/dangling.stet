@@ -5,6 +5,7 @@ import ../world/body { fullness }
 import ../world/figure { Figure }
 import ../world/plane { Vec, distance, turn, vec }
 import ../world/toy { Toy, cord_length, hook }
+import ./bands
 import ./dipping
 import ./faucet
 import ./kitchen
@@ -15,17 +16,20 @@ import ./water
 
 const cord_color = "#f4e6c8"
 
-pub fn paint(pen: Pen, toy: Toy, latex: Latex, time: F64) {
+pub fn paint(pen: Pen, toy: Toy, latex: Latex, carried_band: Vec?, time: F64) {
   hand = toy.figure()
   kitchen.paint_wall(pen)
+  if toy.glove.is_knotted() { bands.paint_peg(pen) }
   skin.paint_shadow(pen, hand)
   if toy.peeled < 1.0 { dipping.paint_leaving(pen, latex, toy.peeled, time) }
   faucet.paint_stream(pen, toy, time)
   for part in mold.parts { tongs.paint_arms(pen, hand, part, toy.pinch(part)) }
   paint_glove(pen, toy, hand, latex, time)
+  bands.paint_worn(pen, hand)
   for part in mold.parts { tongs.paint_pads(pen, hand, part, toy.pinch(part)) }
   if toy.faucet_swing > 0.0 { faucet.paint(pen, toy) }
   kitchen.paint_counter(pen)
+  if carried_band is some(place) { bands.paint_carried(pen, hand, place) }
 }
 
 fn paint_glove(pen: Pen, toy: Toy, hand: Figure, latex: Latex, time: F64) {

@@ -32,8 +32,10 @@ fn each_jaw(pen: Pen, hand: Figure, part: Part, pinch: F64, paint: fn(Vec, Vec, 
 
 pub fn paint_arms(pen: Pen, hand: Figure, part: Part, pinch: F64) {
   each_jaw(pen, hand, part, pinch, (jaw, outward, up) => {
-    hinge = waist(hand, part).center + up * 165.0
-    paint_steel(pen, [jaw, jaw + outward * 42.0 + up * 34.0, hinge], 8.0)
+    // They reach the palm from above, and a finger from beyond its tip.
+    length = up * if part == :palm { 165.0 } else { -140.0 }
+    hinge = waist(hand, part).center + length
+    paint_steel(pen, [jaw, jaw + outward * 42.0 + length * 0.2, hinge], 8.0)
   })
 }
 

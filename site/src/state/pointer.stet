@@ -1,5 +1,6 @@
 // Turns presses and drags on the scene into things done in the workshop.
-import ../rules/mold { Part }
+import ../paint/bands
+import ../rules/mold { Finger, Part }
 import ../world/outline
 import ../world/plane { Vec, distance, vec }
 import ./workshop
@@ -13,11 +14,15 @@ type Gesture =
   | pressing_faucet
   | squeezing(Part)
   | carrying(part: Part, offset: Vec)
+  | pressing_band(Finger?)
+  | carrying_band
 
-data Touch { id: Int, start: Vec, gesture: Gesture }
+data Touch { id: Int, start: Vec, place: Vec, gesture: Gesture }
 
 // Only the first pointer that's down counts.
 var touch: Touch? = none
+
+pub live carried_band: Vec? = if @touch?.gesture == :carrying_band { @touch?.place } else { none }
 
 // A gesture belongs to its stage, and a key or a second finger can change that in the middle of it.
 task cancel_between_stages {
@@ -42,8 +47,9 @@ pub fn press(event: PointerEvent) {
   if @touch is not none or event.button != 0 { return }
   start = place_of(event)
   gesture = gesture_at(start) else return
-  @touch = Touch { id: event.id, start, gesture }
+  @touch = Touch { id: event.id, start, place: start, gesture }
   if gesture is :squeezing(part) { workshop.start_squeezing(part) }
+  if gesture is :pressing_band(some(finger)) { workshop.set_band(finger, false) }
 }
 
 fn gesture_at(place: Vec) -> Gesture? {
@@ -51,8 +57,18 @@ fn gesture_at(place: Vec) -> Gesture? {
   match workshop.stage {
     :dipping => :pressing_mold(part)
     :filling => :pressing_faucet
+    :playing if band_at(place) is some(finger) => :pressing_band(finger)
+    :playing if part is none and distance(place, bands.peg) < 55.0 => :pressing_band(none)
     :playing => :squeezing(try part)
   }
+}
+
+fn band_at(place: Vec) -> Finger? {
+  hand = workshop.hand()
+  Finger.all.first_where(finger => {
+    band = outline.section(hand, finger, outline.band_place)
+    workshop.is_banded(finger) and distance(place, band.center) < 13.0
+  })
 }
 
 pub fn move(event: PointerEvent) {
@@ -60,7 +76,7 @@ pub fn move(event: PointerEvent) {
   if held.id != event.id { return }
   place = place_of(event)
   gesture = if distance(held.start, place) < drag_distance { held.gesture } else { as_drag(held) }
-  @touch = Touch { ..held, gesture }
+  @touch = Touch { ..held, place, gesture }
   match gesture {
     :moving_mold(offset) => workshop.hold_mold_at(place.y + offset)
     :carrying(part, offset) => workshop.drag(part, place + offset)
@@ -72,6 +88,7 @@ fn as_drag(held: Touch) -> Gesture {
   match held.gesture {
     :pressing_mold(_) => :moving_mold(workshop.workbench.height - held.start.y)
     :squeezing(part) => :carrying(part, workshop.hand().center(part) - held.start)
+    :pressing_band(_) => :carrying_band
     else => held.gesture
   }
 }
@@ -79,8 +96,14 @@ fn as_drag(held: Touch) -> Gesture {
 pub fn release(event: PointerEvent) {
   held = @touch else return
   if held.id != event.id { return }
-  if held.gesture is :pressing_mold(some(part)) { workshop.toggle_soap(part) }
-  if held.gesture == :pressing_faucet { workshop.toggle_pouring(:filling) }
+  target = outline.part_at(workshop.hand(), held.place)
+  match held.gesture {
+    :pressing_mold(some(part)) => workshop.toggle_soap(part)
+    :pressing_faucet => workshop.toggle_pouring(:filling)
+    :carrying_band if target is some(:finger(finger)) => workshop.set_band(finger, true)
+    else => {}
+  }
+
   cancel()
 }
 

@@ -1,7 +1,7 @@
 // What is on the bench, and the things that a player can do to it.
 import ../paint/skin { Latex }
 import ../rules/glove
-import ../rules/mold { Part }
+import ../rules/mold { Finger, Part }
 import ../world/bench { Bench }
 import ../world/figure { Figure }
 import ../world/plane { Vec }
@@ -72,6 +72,12 @@ pub fn squeeze_for_a_while(part: Part) {
 
 pub fn drag(part: Part, to: Vec) {
   if edit @toy is some(toy) { toy.drag(part, to) }
+}
+
+pub fn is_banded(finger: Finger) -> Bool { @toy?.glove.finger(finger).is_banded else false }
+
+pub fn set_band(finger: Finger, is_on: Bool) {
+  if edit @toy is some(toy) { toy.set_band(finger, is_on) }
 }
 
 pub fn toggle_cord() {

@@ -53,4 +53,14 @@ view PartButtons(part: mold.Part) {
   >
     "Squeeze"
   </button>
+  if part is :finger(finger) {
+    <button
+      class="ghost small band"
+      aria-label="Band the {finger.label}"
+      aria-pressed={workshop.is_banded(finger)}
+      on.click={workshop.set_band(finger, not workshop.is_banded(finger))}
+    >
+      "Band"
+    </button>
+  }
 }

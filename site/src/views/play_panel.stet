@@ -22,7 +22,9 @@ pub view PlayPanel() {
   <section class="stack">
     <hgroup>
       <h2>"{@drops.with_noun("drop", "drops")}, knotted in"</h2>
-      <p>"Press and hold any part to squeeze it. Drag it to swing it about."</p>
+      <p>
+        "Press and hold any part to squeeze it. Drag it to swing it about. Drag a band onto a finger to seal it, and tap the band to take it off."
+      </p>
     </hgroup>
     <div class="actions">
       <button class="primary" on.click={workshop.squeeze_for_a_while(:palm)}>

@@ -38,7 +38,7 @@ fn fit(canvas: HTMLCanvasElement, pen: Pen) {
 
 fn paint(pen: Pen, time: F64) {
   match workshop.toy {
-    some(toy) => dangling.paint(pen, toy, workshop.latex, time)
+    some(toy) => dangling.paint(pen, toy, workshop.latex, pointer.carried_band, time)
     none => dipping.paint(pen, workshop.workbench, workshop.latex, time)
   }
 }

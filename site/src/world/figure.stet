@@ -18,7 +18,13 @@ pub table socket(finger: Finger) -> Socket {
 pub data Palm { center: Vec, angle: F64 = 0.0, radii: Vec, strain: Vec = zero, pinch: F64 = 0.0 }
 
 // The round end of a finger, which is most of it once it has ballooned.
-pub data Bulb { center: Vec, radius: F64, strain: Vec = zero, pinch: F64 = 0.0 }
+pub data Bulb {
+  center: Vec,
+  radius: F64,
+  strain: Vec = zero,
+  pinch: F64 = 0.0,
+  is_banded: Bool = false,
+}
 
 pub data Figure { cuff: Vec, cuff_radius: F64, palm: Palm, bulbs: List<Bulb> }
 
@@ -49,7 +55,7 @@ pub fn strained(offset: Vec, strain: Vec) -> Vec {
 
 // Takes a point on a palm of radius 1 to its place in the scene.
 pub fn Palm.place(self, point: Vec) -> Vec {
-  waist = 1.0 - 0.55 * @pinch * (-((point.y + 0.3) / 0.5).powi(2)).exp()
+  waist = 1.0 - 0.55 * @pinch * plane.bell(point.y, -0.3, 0.5)
   @center + strained(turn(vec(point.x * waist, point.y).times(@radii), @angle), @strain)
 }
 

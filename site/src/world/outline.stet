@@ -2,10 +2,13 @@
 import math { pi }
 import ../rules/mold { Finger, Part }
 import ./figure { Figure, socket, strained }
-import ./plane { Vec, distance, is_inside, mix, turn, vec }
+import ./plane { Vec, bell, distance, is_inside, mix, turn, vec }
 
 const side_points = 9
 const tip_points = 10
+
+// This is how far along a finger its band sits.
+pub const band_place = 0.2
 
 // A cut across a finger. `across` goes from its center to its left edge.
 pub data Section { center: Vec, across: Vec }
@@ -18,7 +21,8 @@ pub fn section(hand: Figure, finger: Finger, along: F64) -> Section {
   (near, far) = (root.mix(knuckle, along), knuckle.mix(bulb.center, along))
   neck = min(F64(finger.width) / 2.0 * hand.palm.radii.x / 46.0, bulb.radius)
   radius = mix(neck, bulb.radius, (along * pi / 2.0).sin().pow(1.4))
-  waist = 1.0 - 0.4 * bulb.pinch * (-((along - 0.75) / 0.2).powi(2)).exp()
+  var waist = 1.0 - 0.4 * bulb.pinch * bell(along, 0.75, 0.2)
+  if bulb.is_banded { waist -= 0.6 * bell(along, band_place, 0.12) }
   Section {
     center: near.mix(far, along),
     across: (far - near).normalize_or_zero().perpendicular() * (radius * waist),

@@ -29,6 +29,9 @@ pub fn progress(value: F64, from: F64, to: F64) -> F64 {
   ((value - from) / (to - from)).clamp(0.0, 1.0)
 }
 
+// A bell curve, which is 1 at its peak and falls away over `width`.
+pub fn bell(value: F64, peak: F64, width: F64) -> F64 { (-((value - peak) / width).powi(2)).exp() }
+
 // A point is inside a polygon if a ray from it crosses an odd number of edges.
 pub fn is_inside(point: Vec, polygon: [Vec]) -> Bool {
   var crossings = 0

@@ -46,7 +46,12 @@ pub fn Toy.new(take glove: Glove) -> Toy { Toy { glove } }
 pub fn Toy.figure(self) -> Figure {
   var hand = @body.figure(@glove)
   hand.palm.pinch = max(hand.palm.pinch, @pinch(:palm))
-  for finger in Finger.all { hand.bulbs[Int(finger)].pinch = @pinch(:finger(finger)) }
+  for finger in Finger.all {
+    edit bulb = hand.bulbs[Int(finger)]
+    bulb.pinch = @pinch(:finger(finger))
+    bulb.is_banded = @glove.finger(finger).is_banded
+  }
+
   hand
 }
 
@@ -67,9 +72,7 @@ pub fn Toy.untie(edit self) {
   @glove.untie()
 }
 
-pub fn Toy.toggle_band(edit self, finger: Finger) {
-  @glove.set_band(finger, not @glove.finger(finger).is_banded)
-}
+pub fn Toy.set_band(edit self, finger: Finger, is_on: Bool) { @glove.set_band(finger, is_on) }
 
 pub fn Toy.toggle_cord(edit self) { @is_hung = not @is_hung }
 

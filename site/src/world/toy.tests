@@ -50,7 +50,7 @@ test "a short squeeze leaves no mark" {
 
 test "with a band on the weakest finger, the next weakest balloons" {
   var toy = hung(dipped([1, 5, 2, 5, 1, 5]), 12_000)
-  toy.toggle_band(:ring)
+  toy.set_band(:ring, true)
   share = toy.glove.finger(:ring).water
   squeeze_and_rest(edit toy, :palm)
   expect toy.glove.balloons() == [:index] and toy.glove.finger(:ring).water == share
@@ -80,7 +80,7 @@ test "rough play spills nothing, and leaves the glove whole and in the kitchen" 
     match move {
       :squeeze(part) => toy.squeeze(part)
       :drag(part, x, y) => toy.drag(part, vec(F64(x), F64(y)))
-      :band(finger) => toy.toggle_band(finger)
+      :band(finger) => toy.set_band(finger, not toy.glove.finger(finger).is_banded)
       :pour(pouring) => toy.pour(pouring)
       :cord => toy.toggle_cord()
       :let_go => toy.let_go()

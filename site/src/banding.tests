@@ -1,0 +1,43 @@
+import test_tabs { BrowserTab, css, wait }
+import ./player { color_at, move_to, news, press_at, shares, with_glove }
+
+with test_tabs
+
+fn bands(tab: BrowserTab) -> Int { tab.count(css(".band[aria-pressed=true]")) }
+
+fn drag_band_to(tab: BrowserTab, x: F64, y: F64) {
+  press_at(tab, 64.0, 92.0)
+  move_to(tab, x, y)
+  tab.pointer_up()
+}
+
+test "a band keeps a balloon's every drop through a squeeze, until it's taken off" {
+  set_time_limit(120s)
+  tab = with_glove("ring finger")
+  tab.click("Squeeze")
+  wait(2s)
+  tab.click("Band the ring finger")
+  sealed = shares(tab)[4]
+  tab.click("Squeeze the ring finger")
+  wait(2s)
+  expect sealed > 5000 and shares(tab)[4] == sealed and shares(tab).sum() == 12_000
+  tab.click("Band the ring finger")
+  wait(2s)
+  expect news(tab) == "No finger has ballooned."
+}
+
+test "a band is dragged onto a finger and nowhere else, and is tapped off" {
+  set_time_limit(120s)
+  tab = with_glove("ring finger")
+  drag_band_to(tab, 280.0, 215.0)
+  drag_band_to(tab, 450.0, 300.0)
+  expect bands(tab) == 0
+  drag_band_to(tab, 275.0, 325.0)
+  expect bands(tab) == 1 and tab.attribute("Band the middle finger", "aria-pressed") == "true"
+  wait(200ms)
+  band = color_at(tab, 275.0, 286.0)
+  expect band.r > 2 * band.g and band.r > 2 * band.b
+  press_at(tab, 275.0, 286.0)
+  tab.pointer_up()
+  expect bands(tab) == 0
+}
