@@ -7,6 +7,7 @@ import ../world/plane { Vec, distance, turn, vec }
 import ../world/toy { Toy, cord_length, hook }
 import ./bands
 import ./dipping
+import ./duck
 import ./faucet
 import ./kitchen
 import ./skin { Latex, Tint, white }
@@ -26,6 +27,7 @@ pub fn paint(pen: Pen, toy: Toy, latex: Latex, carried_band: Vec?, time: F64) {
   for part in mold.parts { tongs.paint_arms(pen, hand, part, toy.pinch(part)) }
   paint_glove(pen, toy, hand, latex, time)
   bands.paint_worn(pen, hand)
+  if toy.glove.is_knotted() { duck.paint(pen, toy.duck) }
   for part in mold.parts { tongs.paint_pads(pen, hand, part, toy.pinch(part)) }
   if toy.faucet_swing > 0.0 { faucet.paint(pen, toy) }
   kitchen.paint_counter(pen)

@@ -5,6 +5,7 @@ import ../rules/mold { Finger, Part }
 import ../world/bench { Bench }
 import ../world/figure { Figure }
 import ../world/plane { Vec }
+import ../world/stunt { Stunt }
 import ../world/toy { Pouring, Toy }
 
 pub table Stage | label: Str {
@@ -72,6 +73,10 @@ pub fn squeeze_for_a_while(part: Part) {
 
 pub fn drag(part: Part, to: Vec) {
   if edit @toy is some(toy) { toy.drag(part, to) }
+}
+
+pub fn perform(stunt: Stunt) {
+  if edit @toy is some(toy) { toy.perform(stunt) }
 }
 
 pub fn is_banded(finger: Finger) -> Bool { @toy?.glove.finger(finger).is_banded else false }

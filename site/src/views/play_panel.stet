@@ -30,6 +30,8 @@ pub view PlayPanel() {
       <button class="primary" on.click={workshop.squeeze_for_a_while(:palm)}>
         <Icon name={icons.grab}/>"Squeeze"
       </button>
+      <button on.click={workshop.perform(:wave)}>"Wave"</button>
+      <button on.click={workshop.perform(:slap)}>"Slap"</button>
       <button on.click={workshop.toggle_cord()}>
         if @is_hung { "Drop" } else { "Hang up" }
       </button>

@@ -2,11 +2,12 @@
 import ../rules/glove { Glove }
 import ../rules/mold { Finger, Part }
 import ./bench
-import ./blob { tick }
+import ./blob { Blob, collide, tick }
 import ./body { Body }
 import ./figure { Figure }
 import ./grip { Grip }
 import ./plane { Vec, center_line, limit, vec }
+import ./stunt { Pull, Stunt }
 
 const on_mold = vec(center_line, bench.raised)
 const peeling_seconds = 1.0
@@ -22,22 +23,22 @@ const faucet_drops_a_tick = 5
 
 pub type Pouring = stopped | filling | emptying
 
-pub data Pull { part: Part, to: Vec }
+// What the player is doing to the glove. A squeeze that a button began ends by itself.
+type Hold = free | squeezing(grip: Grip, seconds: F64?) | dragging(Pull) | performing(Stunt)
 
 pub type Toy {
   pub readonly glove: Glove,
   pub readonly body: Body = Body(on_mold),
   pub readonly pouring: Pouring = :stopped,
-  pub readonly grip: Grip? = none,
-  pub readonly pull: Pull? = none,
+  pub readonly duck: Blob = Blob { position: vec(450, 429), mass: 130.0, radius: 27.0 },
   pub readonly is_hung: Bool = true,
   // These say how far the glove is off its mold, and how far the faucet has swung in, from 0 to 1.
   pub readonly peeled: F64 = 0.0,
   pub readonly faucet_swing: F64 = 0.0,
   // This is how far the tongs have closed on each part, which trails the grip so as to look smooth.
   pinches: List<F64> = List.filled(6, 0.0),
-  // A hold that a button began ends by itself, after this many seconds.
-  release_in: F64? = none,
+  hold: Hold = :free,
+  seconds_held: F64 = 0.0,
   unspent_time: F64 = 0.0,
 }
 
@@ -77,20 +78,21 @@ pub fn Toy.set_band(edit self, finger: Finger, is_on: Bool) { @glove.set_band(fi
 pub fn Toy.toggle_cord(edit self) { @is_hung = not @is_hung }
 
 pub fn Toy.squeeze(edit self, part: Part, seconds: F64? = none) {
-  @let_go()
-  @release_in = seconds
-  @grip = Grip(part, @glove.chamber(part))
+  @take_hold(:squeezing(Grip(part, @glove.chamber(part)), seconds))
 }
 
 pub fn Toy.drag(edit self, part: Part, to: Vec) {
-  @let_go()
-  @pull = Pull { part, to: to.max(vec(0, 0)).min(vec(plane.scene_width, plane.counter_top)) }
+  in_reach = to.max(plane.zero).min(vec(plane.scene_width, plane.counter_top))
+  @take_hold(:dragging(Pull { part, to: in_reach }))
 }
 
-pub fn Toy.let_go(edit self) {
-  @grip = none
-  @pull = none
-  @release_in = none
+pub fn Toy.perform(edit self, stunt: Stunt) { @take_hold(:performing(stunt)) }
+
+pub fn Toy.let_go(edit self) { @take_hold(:free) }
+
+fn Toy.take_hold(edit self, hold: Hold) {
+  @hold = hold
+  @seconds_held = 0.0
 }
 
 pub fn Toy.advance(edit self, seconds: F64) {
@@ -120,18 +122,29 @@ fn Toy.run_faucet(edit self) {
   }
 }
 
+fn Toy.grip(self) -> Grip? {
+  if @hold is :squeezing(grip, _) { grip } else { none }
+}
+
+fn Toy.pull(self) -> Pull? {
+  match @hold {
+    :dragging(pull) => pull
+    :performing(stunt) => stunt.pull(@seconds_held, @duck.position)
+    else => none
+  }
+}
+
 fn Toy.squeeze_on(self, part: Part) -> F64 {
-  if @grip is some(grip) and grip.part == part { grip.pressure } else { 0.0 }
+  if @grip() is some(grip) and grip.part == part { grip.pressure } else { 0.0 }
 }
 
 fn Toy.move_hands(edit self) {
-  if @release_in is some(seconds) {
-    if seconds > 0.0 { @release_in = seconds - tick } else { @let_go() }
-  }
-
-  if edit @grip is some(grip) { grip.tighten(@glove.chamber(grip.part)) }
+  @seconds_held += tick
+  if @hold is :squeezing(_, some(seconds)) and @seconds_held > seconds { @let_go() }
+  if @hold is :performing(stunt) and @seconds_held > stunt.seconds { @let_go() }
+  if edit @hold is :squeezing(grip, _) { grip.tighten(@glove.chamber(grip.part)) }
   for i, part in mold.parts {
-    (goal, lag) = if @grip?.part == part { (1.0, 0.6) } else { (0.0, 0.08) }
+    (goal, lag) = if @grip()?.part == part { (1.0, 0.6) } else { (0.0, 0.08) }
     @pinches[i] = plane.mix(@pinches[i], goal, tick / lag)
   }
 }
@@ -147,13 +160,23 @@ fn Toy.move_water(edit self) {
 
 fn Toy.move_body(edit self) {
   @body.cuff.force += @support()
-  if @pull is some(pull) {
+  if @pull() is some(pull) {
     edit held = @body.blob(pull.part)
-    spring = limit(pull.to - held.position, 90.0) * 110_000.0
+
+    // A fingertip is held more gently, or it would stretch across the kitchen.
+    stiffness = if pull.part == :palm { 260_000.0 } else { 100_000.0 }
+    spring = limit(pull.to - held.position, 90.0) * stiffness
     held.force += spring - held.velocity * (300.0 * held.mass.sqrt())
   }
 
+  if @glove.is_knotted() { @bump_duck() }
   @body.step(@glove)
+}
+
+fn Toy.bump_duck(edit self) {
+  for part in mold.parts { collide(edit @body.blob(part), edit @duck) }
+  @duck.stay_in_kitchen()
+  @duck.step()
 }
 
 // The force that holds up the cuff.

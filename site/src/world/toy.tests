@@ -68,7 +68,35 @@ test "a fuller glove hangs lower" {
   expect heavy.body.cuff.position.y > light.body.cuff.position.y + 30.0
 }
 
-type Move = squeeze(Part) | drag(Part, i16, i16) | band(Finger) | pour(Pouring) | cord | let_go
+test "a wave swings the fingertips well to both sides, and then ends" {
+  var toy = hung(thin_at(:ring), 12_000), left = center_line, right = center_line
+  toy.perform(:wave)
+  for _ in 0..150 {
+    toy.advance(0.02)
+    tip = toy.figure().bulb(:middle).center
+    left = min(left, tip.x)
+    right = max(right, tip.x)
+  }
+
+  expect left < 220.0 and right > 340.0 and toy.hold is :free
+}
+
+test "a slap knocks the duck along the counter" {
+  var toy = hung(thin_at(:ring), 12_000)
+  expect toy.duck.position.x == 450.0
+  toy.perform(:slap)
+  toy.advance(0.95)
+  expect toy.duck.position.x > 480.0
+}
+
+type Move =
+  | squeeze(Part)
+  | drag(Part, i16, i16)
+  | band(Finger)
+  | pour(Pouring)
+  | stunt(Stunt)
+  | cord
+  | let_go
 
 test "rough play spills nothing, and leaves the glove whole and in the kitchen" (
   fill: u8,
@@ -82,6 +110,7 @@ test "rough play spills nothing, and leaves the glove whole and in the kitchen" 
       :drag(part, x, y) => toy.drag(part, vec(F64(x), F64(y)))
       :band(finger) => toy.set_band(finger, not toy.glove.finger(finger).is_banded)
       :pour(pouring) => toy.pour(pouring)
+      :stunt(stunt) => toy.perform(stunt)
       :cord => toy.toggle_cord()
       :let_go => toy.let_go()
     }
