@@ -25,7 +25,7 @@ main {
   padding: 1.25rem;
 }
 
-main > header { grid-area: header; display: grid; gap: 0.6rem }
+main > header { grid-area: header; display: grid; grid-template-columns: 1fr auto; align-items: center; gap: 0.6rem }
 h1 { font-size: 1.6rem; font-weight: 800; color: var(--primary-text) }
 h2 { font-size: 1.15rem }
 .panel { grid-area: panel; min-width: 0; outline: none }
@@ -59,7 +59,7 @@ canvas:active { cursor: grabbing }
   .scene { top: 0; z-index: 5; width: min(100%, 60dvh); align-self: center }
 }
 
-.steps { display: flex; gap: 0.4rem; margin: 0; padding: 0; list-style-position: inside }
+.steps { grid-column: span 2; display: flex; gap: 0.4rem; margin: 0; padding: 0; list-style-position: inside }
 
 .steps li {
   flex: 1;

@@ -27,7 +27,7 @@ pub fn paint(pen: Pen, toy: Toy, latex: Latex, carried_band: Vec?, time: F64) {
   for part in mold.parts { tongs.paint_arms(pen, hand, part, toy.pinch(part)) }
   paint_glove(pen, toy, hand, latex, time)
   bands.paint_worn(pen, hand)
-  if toy.glove.is_knotted() { duck.paint(pen, toy.duck) }
+  duck.paint(pen, toy.duck)
   for part in mold.parts { tongs.paint_pads(pen, hand, part, toy.pinch(part)) }
   if toy.faucet_swing > 0.0 { faucet.paint(pen, toy) }
   kitchen.paint_counter(pen)

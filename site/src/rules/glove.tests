@@ -1,4 +1,4 @@
-import ./samples { dipped, thin_at }
+import ../samples { dipped, thin_at }
 
 fn push_evenly(edit glove: Glove, push: Int, ticks: Int) {
   for _ in 0..ticks { glove.flow([push, push, push, push, push]) }

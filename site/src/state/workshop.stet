@@ -3,10 +3,12 @@ import ../paint/skin { Latex }
 import ../rules/glove
 import ../rules/mold { Finger, Part }
 import ../world/bench { Bench }
+import ../world/commotion { Commotion }
 import ../world/figure { Figure }
 import ../world/plane { Vec }
 import ../world/stunt { Stunt }
 import ../world/toy { Pouring, Toy }
+import ./sound
 
 pub table Stage | label: Str {
   dipping       | "Dip"
@@ -19,6 +21,7 @@ pub var latex = Latex.yellow
 
 // This is none until a glove has been peeled off the mold.
 pub var toy: Toy? = none
+pub var commotion = Commotion()
 
 pub live stage: Stage = match @toy {
   none => :dipping
@@ -29,6 +32,9 @@ pub fn hand() -> Figure { @toy?.figure() else @workbench.figure() }
 
 pub fn advance(seconds: F64) {
   if edit @toy is some(toy) { toy.advance(seconds) } else { @workbench.advance(seconds) }
+  if @toy is some(toy) {
+    for noise in @commotion.listen(toy, seconds) { sound.play(noise) }
+  }
 }
 
 pub fn choose_latex(choice: Latex) { @latex = choice }
@@ -92,4 +98,5 @@ pub fn toggle_cord() {
 pub fn start_over() {
   @workbench = Bench()
   @toy = none
+  @commotion = Commotion()
 }

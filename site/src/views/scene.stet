@@ -2,6 +2,7 @@
 import browser
 import ../paint/dangling
 import ../paint/dipping
+import ../paint/outbursts
 import ../paint/strokes { Pen }
 import ../state/pointer
 import ../state/workshop
@@ -41,6 +42,8 @@ fn paint(pen: Pen, time: F64) {
     some(toy) => dangling.paint(pen, toy, workshop.latex, pointer.carried_band, time)
     none => dipping.paint(pen, workshop.workbench, workshop.latex, time)
   }
+
+  for outburst in workshop.commotion.outbursts { outbursts.paint(pen, outburst) }
 }
 
 table description(stage: workshop.Stage) -> Str {

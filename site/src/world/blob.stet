@@ -18,7 +18,7 @@ pub data Blob {
   strain: Vec = zero,
   strain_rate: Vec = zero,
   stress: Vec = zero,
-  // This is the fastest that it was closing on anything that it touched, since it was last reset.
+  // This is the speed at which it last hit a wall or the counter, which fades in a few frames.
   impact: F64 = 0.0,
 }
 
@@ -76,18 +76,22 @@ pub fn Blob.step(edit self) {
   @velocity += (gravity + @force * (1.0 / @mass) - @velocity * 0.7) * tick
   @position += @velocity * tick
   @strain_rate += (@stress * (0.006 / @mass) - @strain * 520.0 - @strain_rate * 5.0) * tick
-  @strain = limit(@strain + @strain_rate * tick, 0.3)
+  strain = limit(@strain + @strain_rate * tick, 0.3)
+  @strain_rate = (strain - @strain) * (1.0 / tick)
+  @strain = strain
+  @impact *= 1.0 - 5.0 * tick
   @force = zero
   @stress = zero
 }
 
 test "a dropped blob comes to rest on the counter, a little wider than it's tall" {
-  var blob = Blob { position: vec(280, 200), mass: 500.0, radius: 50.0 }
+  var blob = Blob { position: vec(280, 200), mass: 500.0, radius: 50.0 }, hardest = 0.0
   for _ in 0..3000 {
     blob.stay_in_kitchen()
     blob.step()
+    hardest = max(hardest, blob.impact)
   }
 
   expect blob.position.y.is_near(counter_top - 50.0, 1.0) and blob.velocity.length() < 1.0
-  expect blob.strain.x > 0.02 and blob.impact > 900.0
+  expect blob.strain.x > 0.02 and hardest > 900.0 and blob.impact < 1.0
 }

@@ -5,8 +5,8 @@ import ./plane { Vec, center_line, progress, vec }
 pub data Pull { part: Part, to: Vec }
 
 pub table Stunt | seconds: F64 {
-  wave | 2.6
-  slap | 0.9
+  wave          | 2.6
+  slap          | 0.9
 }
 
 pub fn Stunt.pull(self, time: F64, duck: Vec) -> Pull {

@@ -58,6 +58,8 @@ pub fn Toy.figure(self) -> Figure {
 
 pub fn Toy.pinch(self, part: Part) -> F64 { @pinches[part.number()] }
 
+pub fn Toy.is_duck_knocked(self) -> Bool { @duck.strain_rate.length() > 2.5 }
+
 pub fn Toy.pour(edit self, pouring: Pouring) {
   if not @glove.is_knotted() { @pouring = pouring }
 }
@@ -169,7 +171,7 @@ fn Toy.move_body(edit self) {
     held.force += spring - held.velocity * (300.0 * held.mass.sqrt())
   }
 
-  if @glove.is_knotted() { @bump_duck() }
+  @bump_duck()
   @body.step(@glove)
 }
 

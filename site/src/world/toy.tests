@@ -1,13 +1,4 @@
-import ../rules/samples { dipped, thin_at }
-
-fn hung(take empty: Glove, drops: Int) -> Toy {
-  var toy = Toy(empty)
-  toy.pour(:filling)
-  while toy.glove.water() < drops { toy.advance(tick) }
-  toy.knot()
-  toy.advance(3.0)
-  toy
-}
+import ../samples { dipped, hung, thin_at }
 
 fn squeeze_and_rest(edit toy: Toy, part: Part) {
   toy.squeeze(part)
