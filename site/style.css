@@ -117,3 +117,9 @@ canvas:active { cursor: grabbing }
   background: linear-gradient(rgb(46 166 221 / 0.5) 0 0) no-repeat rgb(46 166 221 / 0.1);
   font-variant-numeric: tabular-nums;
 }
+
+h3 { font-size: 0.95rem }
+.tricks { display: grid; grid-template-columns: 1fr 1fr; gap: 0.15rem; margin: 0.25rem 0; padding: 0 }
+.tricks li { display: flex; align-items: center; gap: 0.4rem; margin: 0; padding: 0 0.3rem; border-radius: 1rem }
+.tricks .done { background: var(--sunny) }
+.toasts { --toasts-inset: auto auto 2rem 2rem }

@@ -1,4 +1,5 @@
 import icons { Icon }
+import widgets/toasts
 import ./state/sound
 import ./state/workshop
 import ./views/dip_panel { DipPanel }
@@ -32,5 +33,6 @@ view Page() {
         :playing => <PlayPanel/>
       }
     </div>
+    <toasts.ToastList/>
   </main>
 }

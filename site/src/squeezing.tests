@@ -59,3 +59,17 @@ test "a dropped glove can be hung up again" {
   wait(6s)
   expect is_watery(color_at(tab, 280.0, 215.0)) and shares(tab).sum() == 12_000
 }
+
+test "a trick is ticked once however often it's done, and the hint moves on" {
+  set_time_limit(120s)
+  tab = with_glove("little finger")
+  expect tab.is_visible("Tricks: 0 of 6")
+  tab.click("Squeeze")
+  wait(5s)
+  expect tab.is_visible("Trick done: Leave a balloon")
+  tab.click("Slap")
+  wait(2s)
+  expect tab.texts(css(".done span")) == ["Leave a balloon", "Squeak the duck", "Balloon the pinky"]
+  expect tab.is_visible("Tricks: 3 of 6")
+  expect tab.texts(css(".hint")) == ["Put a band on a finger while it's swollen."]
+}

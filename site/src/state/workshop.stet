@@ -1,4 +1,5 @@
 // What is on the bench, and the things that a player can do to it.
+import widgets/toasts
 import ../paint/skin { Latex }
 import ../rules/glove
 import ../rules/mold { Finger, Part }
@@ -8,6 +9,7 @@ import ../world/figure { Figure }
 import ../world/plane { Vec }
 import ../world/stunt { Stunt }
 import ../world/toy { Pouring, Toy }
+import ../world/tricks { Trick }
 import ./sound
 
 pub table Stage | label: Str {
@@ -23,6 +25,9 @@ pub var latex = Latex.yellow
 pub var toy: Toy? = none
 pub var commotion = Commotion()
 
+// These carry over from one glove to the next.
+pub var tricks_done: List<Trick> = []
+
 pub live stage: Stage = match @toy {
   none => :dipping
   some(made) => if made.glove.is_knotted() { :playing } else { :filling }
@@ -34,7 +39,14 @@ pub fn advance(seconds: F64) {
   if edit @toy is some(toy) { toy.advance(seconds) } else { @workbench.advance(seconds) }
   if @toy is some(toy) {
     for noise in @commotion.listen(toy, seconds) { sound.play(noise) }
+    for trick in Trick.all.filter(trick => trick.is_shown_by(toy)) { award(trick) }
   }
+}
+
+fn award(trick: Trick) {
+  if @tricks_done.has(trick) { return }
+  @tricks_done.push(trick)
+  toasts.show("Trick done: {trick.label}", kind: :success, duration: 3s)
 }
 
 pub fn choose_latex(choice: Latex) { @latex = choice }

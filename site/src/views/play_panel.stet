@@ -3,6 +3,7 @@ import ../rules/mold { Finger }
 import ../state/workshop
 import ./fill_panel { enough_water }
 import ./gauges { Gauges }
+import ./trick_list { TrickList }
 
 fn news(balloons: [Finger], drops: Int) -> Text {
   names = balloons.map(finger => "the {finger.label}")
@@ -38,6 +39,7 @@ pub view PlayPanel() {
     </div>
     <p role="status" class="news">{news(@balloons, @drops)}</p>
     <Gauges/>
+    <TrickList/>
     <div class="row">
       <button class="link" on.click={workshop.untie()}>"Untie it"</button>
       <button class="link" on.click={workshop.start_over()}>"Dip a new glove"</button>

@@ -60,6 +60,10 @@ pub fn Toy.pinch(self, part: Part) -> F64 { @pinches[part.number()] }
 
 pub fn Toy.is_duck_knocked(self) -> Bool { @duck.strain_rate.length() > 2.5 }
 
+pub fn Toy.seconds_left_alone(self) -> F64 {
+  if @hold is :free { @seconds_held } else { 0.0 }
+}
+
 pub fn Toy.pour(edit self, pouring: Pouring) {
   if not @glove.is_knotted() { @pouring = pouring }
 }
