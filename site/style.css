@@ -97,6 +97,7 @@ canvas:active { cursor: grabbing }
 .coats strong::first-letter { text-transform: uppercase }
 .coats small { display: flex; align-items: center; gap: 0.25rem; color: var(--muted-foreground) }
 
+.tight { --gap: 0.6rem }
 .news { font-weight: 700; color: var(--primary-text) }
 
 .gauges :is(td, th) { height: auto; padding: 0.1rem 0.4rem; white-space: nowrap }
@@ -123,3 +124,12 @@ h3 { font-size: 0.95rem }
 .tricks li { display: flex; align-items: center; gap: 0.4rem; margin: 0; padding: 0 0.3rem; border-radius: 1rem }
 .tricks .done { background: var(--sunny) }
 .toasts { --toasts-inset: auto auto 2rem 2rem }
+
+.hump { margin: 0 }
+.hump svg { display: block; width: 100% }
+.hump figcaption { margin: 0 }
+.hump text { font-size: 11px; text-anchor: middle; fill: var(--foreground) }
+.hump .ground { fill: var(--sunny) }
+.hump .ridge { fill: none; stroke: #e09b12; stroke-width: 2; stroke-linejoin: round }
+.dot circle { fill: #1079ad; stroke: white }
+.dot text { font-size: 10px; font-weight: 700; fill: white }

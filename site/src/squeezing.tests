@@ -18,6 +18,11 @@ test "holding the palm balloons the thin finger, which stays until it's squeezed
   expect shares(tab)[4] > 6000 and shares(tab).sum() == 12_000
   expect tab.is_visible("12,000 drops, knotted in")
 
+  // The ring finger holds about 16 times its 437 drops, and the thumb is barely stretched.
+  chart = tab.bounding_box(css(".hump svg"))
+  expect 0.84 < (tab.bounding_box(css("[data-finger=ring]")).x - chart.x) / chart.width < 0.89
+  expect (tab.bounding_box(css("[data-finger=thumb]")).x - chart.x) / chart.width < 0.06
+
   tab.click("Squeeze the ring finger")
   wait(5s)
   expect news(tab) == "No finger has ballooned."

@@ -3,6 +3,7 @@ import ../rules/mold { Finger }
 import ../state/workshop
 import ./fill_panel { enough_water }
 import ./gauges { Gauges }
+import ./hump_chart { HumpChart }
 import ./trick_list { TrickList }
 
 fn news(balloons: [Finger], drops: Int) -> Text {
@@ -20,7 +21,7 @@ pub view PlayPanel() {
   live balloons = workshop.toy?.glove.balloons() else []
   live is_hung = workshop.toy?.is_hung else true
 
-  <section class="stack">
+  <section class="stack tight">
     <hgroup>
       <h2>"{@drops.with_noun("drop", "drops")}, knotted in"</h2>
       <p>
@@ -38,6 +39,7 @@ pub view PlayPanel() {
       </button>
     </div>
     <p role="status" class="news">{news(@balloons, @drops)}</p>
+    <HumpChart/>
     <Gauges/>
     <TrickList/>
     <div class="row">
