@@ -26,7 +26,7 @@ main {
 }
 
 main > header { grid-area: header; display: grid; grid-template-columns: 1fr auto; align-items: center; gap: 0.6rem }
-h1 { font-size: 1.6rem; font-weight: 800; color: var(--primary-text) }
+h1 { margin: 0; font-size: 1.6rem; font-weight: 800; color: var(--primary-text) }
 h2 { font-size: 1.15rem }
 .panel { grid-area: panel; min-width: 0; outline: none }
 .scene { grid-area: scene; align-self: start; position: sticky; top: 1.25rem }
@@ -97,17 +97,18 @@ canvas:active { cursor: grabbing }
 .coats strong::first-letter { text-transform: uppercase }
 .coats small { display: flex; align-items: center; gap: 0.25rem; color: var(--muted-foreground) }
 
+.row:has(> .link) { --gap: 1.25rem }
 .tight { --gap: 0.6rem }
 .news { font-weight: 700; color: var(--primary-text) }
 
 .gauges :is(td, th) { height: auto; padding: 0.1rem 0.4rem; white-space: nowrap }
-.panel .gauges { margin: 0; padding: 0; width: 100%; border-radius: var(--radius) }
+.panel .gauges { margin: 0; padding: 0; width: 100% }
 
 /* The table sets its own widths inline, and those are too wide for the panel. */
 .gauges table { table-layout: auto; min-width: 0 !important; width: 100% !important }
 .gauges :is(th, col) { width: auto !important; min-width: 0 !important }
 .gauges .name { text-transform: capitalize }
-.gauges button { padding-inline: 0.45rem }
+.gauges button { margin-inline-end: 0.2rem; padding-inline: 0.45rem }
 
 .gauges .band[aria-pressed=true] { background: #c92f2f; color: white }
 

@@ -28,6 +28,10 @@ pub fn paint(pen: Pen, bench: Bench, latex: Latex, time: F64) {
 
   paint_vat(pen, latex, 0.7 + 3.0 * bench.wetness, time)
   for part in mold.parts { paint_count(pen, hand.center(part), bench.mold.coats(part)) }
+  if bench.is_at_rest() and not bench.mold.is_covered() {
+    words(pen, "↓ Drag the hand in", vec(vat_left + vat_width / 2.0, 350), 17.0, "#06313a")
+  }
+
   kitchen.paint_counter(pen)
 }
 

@@ -66,6 +66,19 @@ pub fn peel() {
   if glove.peel(@workbench.mold) is some(empty) { @toy = Toy(empty) }
 }
 
+// Hands over a filled glove whose fingers were dipped at random.
+pub fn take_ready_made() {
+  var form = mold.Mold()
+  for part in mold.parts {
+    for _ in 0..2 + Random.below(3) { form.coat(part) }
+  }
+
+  var made = glove.peel(form) else panic("every part was given a coat")
+  made.pour_in(14_000)
+  made.knot()
+  @toy = Toy(made)
+}
+
 // Starts pouring this way, or stops if it already is.
 pub fn toggle_pouring(pouring: Pouring) {
   if edit @toy is some(toy) {

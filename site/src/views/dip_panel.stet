@@ -45,6 +45,7 @@ pub view DipPanel() {
     }
     <div class="row">
       <button class="link" on.click={workshop.start_over()}>"Clean the mold"</button>
+      <button class="link" on.click={workshop.take_ready_made()}>"Skip to a filled glove"</button>
     </div>
   </section>
 }

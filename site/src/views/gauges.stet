@@ -47,7 +47,7 @@ pub view Gauges() {
 
 view PartButtons(part: mold.Part) {
   <button
-    class="ghost small"
+    class="small"
     aria-label="Squeeze the {part.label()}"
     on.click={workshop.squeeze_for_a_while(part)}
   >
@@ -55,7 +55,7 @@ view PartButtons(part: mold.Part) {
   </button>
   if part is :finger(finger) {
     <button
-      class="ghost small band"
+      class="small band"
       aria-label="Band the {finger.label}"
       aria-pressed={workshop.is_banded(finger)}
       on.click={workshop.set_band(finger, not workshop.is_banded(finger))}

@@ -62,6 +62,7 @@ pub view Scene() {
     on.pointermove={pointer.move(event)}
     on.pointerup={pointer.release(event)}
     on.pointercancel={pointer.cancel()}
+    on.contextmenu={event.prevent_default()}
     on.mount={await animate(element)}
   ></canvas>
 }
