@@ -41,3 +41,12 @@ test "a band is dragged onto a finger and nowhere else, and is tapped off" {
   tab.pointer_up()
   expect bands(tab) == 0
 }
+
+test "a button's squeeze goes on while a band is dragged into place" {
+  set_time_limit(120s)
+  tab = with_glove("thumb")
+  tab.click("Squeeze")
+  drag_band_to(tab, 275.0, 325.0)
+  wait(2500ms)
+  expect bands(tab) == 1 and news(tab) == "Look at the thumb go!"
+}

@@ -108,6 +108,9 @@ pub fn release(event: PointerEvent) {
 }
 
 pub fn cancel() {
+  held = @touch else return
   @touch = none
-  workshop.let_go()
+
+  // Handling a band mustn't end a squeeze that a button began.
+  if held.gesture is :moving_mold(_) | :squeezing(_) | :carrying(_, _) { workshop.let_go() }
 }
