@@ -38,6 +38,12 @@ pub fn paint_shadow(pen: Pen, hand: Figure) {
 // Paints the palm and then each finger, with the fattest in front. `paint_inside` can add to a part
 // before it's shaded. It's given the part's edges, and can't paint outside them.
 pub fn paint(pen: Pen, hand: Figure, tint: fn(Part) -> Tint, paint_inside: fn(Part, [List<Vec>])) {
+  // Without this undercoat, the wall would show through the hairline between two parts.
+  pen.begin_path()
+  trace_curve(pen, outline.of_hand(hand))
+  pen.fill_style = tint(:palm).css()
+  pen.fill()
+
   fingers = Finger.all.sorted_by(finger => hand.bulb(finger).radius)
   for part in [Part.palm] + fingers.map(finger => Part.finger(finger)) {
     (shape, edges) = shape_and_edges(hand, part)
@@ -57,7 +63,7 @@ pub fn paint(pen: Pen, hand: Figure, tint: fn(Part) -> Tint, paint_inside: fn(Pa
     pen.clip()
     paint_inside(part, edges)
     trace_edges(pen, edges)
-    for width in [5.0, 11.0, 18.0] { stroke(pen, width, shadow.css(opacity: 0.05)) }
+    for width in [4.0, 7.0, 11.0, 15.0] { stroke(pen, width, shadow.css(opacity: 0.035)) }
     paint_highlight(pen, hand, part)
     pen.restore()
     trace_edges(pen, edges)

@@ -11,7 +11,7 @@ pub view DipPanel() {
       <h2>"Dip the mold"</h2>
       <p>
         "Drag it into the vat. Each part that goes right under gets a coat, up to {mold.max_coats}. "
-        "Tap a finger to soap it, and it stays thin while the rest thicken. Thin rubber balloons sooner."
+        "Then tap a finger to soap it and dip again, and it stays thin while the rest thicken. Thin rubber balloons sooner."
       </p>
     </hgroup>
     <div class="swatches row" role="group" aria-label="Latex color">
