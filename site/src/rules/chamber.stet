@@ -52,8 +52,8 @@ pub fn inflow(palm: Chamber, finger: Chamber, push: Int) -> Int {
   wanted.clamp(-finger.water, palm.water / 5)
 }
 
-// Of two fingers that are equally full and equally pushed, the one that is thinner and wider takes
-// at least as much water.
+// Of two fingers that are equally full and equally pushed, the one that is thinner and wider fills
+// at least as fast.
 pub proof fn the_weaker_finger_takes_more(
   palm: Chamber,
   weak: Chamber,

@@ -107,6 +107,11 @@ pub fn Glove.flow(edit self, pushes: [Int]) {
     @fingers[i].water == before.water + inflow(old @palm, before, pushes[i])
   }
 
+  claim @palm == Chamber { ..old @palm, water: @palm.water }
+  claim every i, before in old @fingers {
+    @fingers[i] == Chamber { ..before, water: @fingers[i].water }
+  }
+
   var taken = 0
   for i in 0..5 {
     drops = inflow(@palm, @fingers[i], pushes[i])

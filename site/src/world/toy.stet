@@ -102,6 +102,13 @@ fn Toy.take_hold(edit self, hold: Hold) {
 }
 
 pub fn Toy.advance(edit self, seconds: F64) {
+  // However the glove is squeezed, swung or poured on, nothing gets past its knot or a band.
+  claim @glove.wrist == old @glove.wrist
+  claim if @glove.is_knotted() { @glove.water() == old @glove.water() }
+  claim every i, before in old @glove.fingers {
+    if before.is_banded { @glove.fingers[i] == before }
+  }
+
   @unspent_time += seconds
   while @unspent_time >= tick {
     @unspent_time -= tick
