@@ -17,6 +17,8 @@ test "holding the palm balloons the thin finger, which stays until it's squeezed
   expect news(tab) == "Look at the ring finger go!" and is_watery(color_at(tab, 295.0, 385.0))
   expect shares(tab)[4] > 6000 and shares(tab).sum() == 12_000
   expect tab.is_visible("12,000 drops, knotted in")
+  bar = tab.attribute(css("tr:has([aria-label='Band the ring finger']) .share"), "style") else ""
+  expect bar.contains(" {shares(tab)[4] / 120}% 100%")
 
   // The ring finger holds about 16 times its 437 drops, and the thumb is barely stretched.
   chart = tab.bounding_box(css(".hump svg"))

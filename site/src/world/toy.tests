@@ -80,6 +80,18 @@ test "a slap knocks the duck along the counter" {
   expect toy.duck.position.x > 480.0
 }
 
+test "a dropped glove that's untied and knotted again goes back on its cord" {
+  var toy = hung(thin_at(:ring), 12_000)
+  toy.toggle_cord()
+  toy.advance(2.0)
+  toy.untie()
+  toy.advance(2.0)
+  expect plane.distance(toy.body.cuff.position, under_faucet) < 10.0
+  toy.knot()
+  toy.advance(3.0)
+  expect toy.body.cuff.position.y < 150.0 and toy.glove.water() == 12_000
+}
+
 type Move =
   | squeeze(Part)
   | drag(Part, i16, i16)
