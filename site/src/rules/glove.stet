@@ -19,6 +19,32 @@ pub type Glove {
     @palm.water + @fingers.sum(finger => finger.water) == sealed
   }
 
+// The knot is neither tied nor undone, and if it's there, not a drop has got past it.
+pub spec fn Glove.keeps_the_knot_of(self, before: Glove) -> Bool {
+  @wrist == before.wrist and if before.wrist is :knotted(sealed) { @water() == sealed }
+}
+
+// No band has come or gone, and not a drop has got past one.
+pub spec fn Glove.keeps_the_bands_of(self, before: Glove) -> Bool {
+  every i, was in before.fingers {
+    @fingers[i].is_banded == was.is_banded and if was.is_banded { @fingers[i].water == was.water }
+  }
+}
+
+// Each part has the thickness, width and length that it had.
+pub spec fn Glove.has_the_rubber_of(self, before: Glove) -> Bool {
+  @palm == Chamber { ..before.palm, water: @palm.water } and every i, was in before.fingers {
+    @fingers[i] == Chamber { ..was, water: @fingers[i].water, is_banded: @fingers[i].is_banded }
+  }
+}
+
+// This finger's band is on or off as asked, and nothing else has changed.
+pub spec fn Glove.is_rebanded(self, before: Glove, finger: Finger, is_on: Bool) -> Bool {
+  @palm == before.palm and @wrist == before.wrist and every i, was in before.fingers {
+    @fingers[i] == if i == Int(finger) { Chamber { ..was, is_banded: is_on } } else { was }
+  }
+}
+
 pub fn peel(dipped: Mold) -> Glove? {
   claim (result is none) == not dipped.is_covered()
 
@@ -81,6 +107,7 @@ pub fn Glove.knot(edit self) {
 }
 
 pub fn Glove.untie(edit self) {
+  claim @wrist == :open
   claim @palm == old @palm and @fingers == old @fingers
 
   @wrist = :open

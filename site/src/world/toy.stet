@@ -41,8 +41,19 @@ pub type Toy {
   seconds_held: F64 = 0.0,
   unspent_time: F64 = 0.0,
 }
+  // Whatever is done to the toy, by these methods or by any that are added, its bands stay as they
+  // are and seal their fingers, its knot holds, and it's still made of the same rubber.
+  claim every method except [set_band] { @glove.keeps_the_bands_of(old @glove) }
+  claim every method except [knot, untie] { @glove.keeps_the_knot_of(old @glove) }
+  claim every method { @glove.has_the_rubber_of(old @glove) }
+  // Water only moves as time passes.
+  claim every pub method except [advance, knot, untie, set_band] { @glove == old @glove }
 
-pub fn Toy.new(take glove: Glove) -> Toy { Toy { glove } }
+pub fn Toy.new(take glove: Glove) -> Toy {
+  claim result.glove == glove
+
+  Toy { glove }
+}
 
 pub fn Toy.figure(self) -> Figure {
   var hand = @body.figure(@glove)
@@ -69,17 +80,27 @@ pub fn Toy.pour(edit self, pouring: Pouring) {
 }
 
 pub fn Toy.knot(edit self) {
+  claim @glove.wrist == :knotted(old @glove.water())
+  claim @glove.palm == old @glove.palm and @glove.fingers == old @glove.fingers
+
   @pouring = :stopped
   @glove.knot()
 }
 
 pub fn Toy.untie(edit self) {
+  claim @glove.wrist == :open
+  claim @glove.palm == old @glove.palm and @glove.fingers == old @glove.fingers
+
   @let_go()
   @is_hung = true
   @glove.untie()
 }
 
-pub fn Toy.set_band(edit self, finger: Finger, is_on: Bool) { @glove.set_band(finger, is_on) }
+pub fn Toy.set_band(edit self, finger: Finger, is_on: Bool) {
+  claim @glove.is_rebanded(old @glove, finger, is_on)
+
+  @glove.set_band(finger, is_on)
+}
 
 pub fn Toy.toggle_cord(edit self) { @is_hung = not @is_hung }
 

@@ -92,6 +92,22 @@ test "a dropped glove that's untied and knotted again goes back on its cord" {
   expect toy.body.cuff.position.y < 150.0 and toy.glove.water() == 12_000
 }
 
+test "a banded balloon outlasts untying, spilling, refilling and a new knot" {
+  var toy = hung(thin_at(:ring), 12_000)
+  squeeze_and_rest(edit toy, :palm)
+  toy.set_band(:ring, true)
+  balloon = toy.glove.finger(:ring)
+  toy.untie()
+  toy.pour(:emptying)
+  while toy.glove.palm.water > 0 { toy.advance(tick) }
+  expect toy.glove.finger(:ring) == balloon
+  toy.pour(:filling)
+  toy.advance(3.0)
+  toy.knot()
+  expect toy.glove.wrist == :knotted(16_000) and toy.glove.finger(:ring) == balloon
+  expect balloon.is_banded and balloon.is_ballooned()
+}
+
 type Move =
   | squeeze(Part)
   | drag(Part, i16, i16)
