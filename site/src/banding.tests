@@ -1,9 +1,19 @@
 import test_tabs { BrowserTab, css, wait }
-import ./player { color_at, move_to, news, press_at, shares, with_glove }
+import ./player { color_at, move_to, news, open_page, press_at, shares, with_glove }
+import ./rules/mold { Finger }
 
 with test_tabs
 
 fn bands(tab: BrowserTab) -> Int { tab.count(css(".band[aria-pressed=true]")) }
+
+// For each finger from the thumb, its drops if it has a band.
+fn sealed_shares(tab: BrowserTab) -> List<Int?> {
+  drops = shares(tab)
+  Finger.all.map(finger => {
+    is_banded = tab.attribute("Band the {finger.label}", "aria-pressed") == "true"
+    if is_banded { some(drops[Int(finger) + 1]) } else { none }
+  })
+}
 
 fn drag_band_to(tab: BrowserTab, x: F64, y: F64) {
   press_at(tab, 64.0, 92.0)
@@ -49,4 +59,26 @@ test "a button's squeeze goes on while a band is dragged into place" {
   drag_band_to(tab, 275.0, 325.0)
   wait(2500ms)
   expect bands(tab) == 1 and news(tab) == "Look at the thumb go!"
+}
+
+test "bands and their shares outlast every other button, and a new knot" {
+  set_time_limit(120s)
+  tab = open_page()
+  tab.click("Skip to a filled glove")
+  wait(1s)
+  drops = shares(tab)
+  for finger in ["thumb", "ring finger"] { tab.click("Band the {finger}") }
+  sealed: List<Int?> = [drops[1], none, none, drops[4], none]
+  for button in ["Sound", "Squeeze", "Squeeze the thumb", "Wave", "Slap", "Drop", "Hang up"] {
+    tab.click(button)
+    wait(300ms)
+    expect sealed_shares(tab) == sealed and shares(tab).sum() == 14_000
+  }
+
+  tab.click("Untie it")
+  wait(1s)
+  tab.click("Spill some out")
+  wait(1s)
+  tab.click("Knot the wrist")
+  expect sealed_shares(tab) == sealed and shares(tab).sum() == 11_000
 }

@@ -38,6 +38,11 @@ pub spec fn Glove.has_the_rubber_of(self, before: Glove) -> Bool {
   }
 }
 
+// The wrist is as asked, and nothing else has changed.
+pub spec fn Glove.is_retied(self, before: Glove, wrist: Wrist) -> Bool {
+  @wrist == wrist and @palm == before.palm and @fingers == before.fingers
+}
+
 // This finger's band is on or off as asked, and nothing else has changed.
 pub spec fn Glove.is_rebanded(self, before: Glove, finger: Finger, is_on: Bool) -> Bool {
   @palm == before.palm and @wrist == before.wrist and every i, was in before.fingers {

@@ -44,6 +44,11 @@ fn place_of(event: PointerEvent) -> Vec {
 }
 
 pub fn press(event: PointerEvent) {
+  // A press takes off no band but the one that it lands on.
+  claim before workshop.set_band(finger, is_on) {
+    not is_on and any band_at(_) returned found { found == finger }
+  }
+
   if @touch is not none or event.button != 0 { return }
   start = place_of(event)
   gesture = gesture_at(start) else return
@@ -94,6 +99,13 @@ fn as_drag(held: Touch) -> Gesture {
 }
 
 pub fn release(event: PointerEvent) {
+  // Letting go puts on only a band that was being carried, on the finger that it's over.
+  claim before workshop.set_band(finger, is_on) {
+    is_on
+      and old @touch?.gesture == :carrying_band
+      and any outline.part_at(_, _) returned found { found == :finger(finger) }
+  }
+
   held = @touch else return
   if held.id != event.id { return }
   target = outline.part_at(workshop.hand(), held.place)

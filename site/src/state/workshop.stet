@@ -87,10 +87,18 @@ pub fn toggle_pouring(pouring: Pouring) {
 }
 
 pub fn knot() {
+  claim if old @toy is some(before) {
+    @toy is some(now) and now.glove.is_retied(before.glove, :knotted(before.glove.water()))
+  }
+
   if edit @toy is some(toy) { toy.knot() }
 }
 
 pub fn untie() {
+  claim if old @toy is some(before) {
+    @toy is some(now) and now.glove.is_retied(before.glove, :open)
+  }
+
   if edit @toy is some(toy) { toy.untie() }
 }
 
@@ -113,6 +121,10 @@ pub fn perform(stunt: Stunt) {
 pub fn is_banded(finger: Finger) -> Bool { @toy?.glove.finger(finger).is_banded else false }
 
 pub fn set_band(finger: Finger, is_on: Bool) {
+  claim if old @toy is some(before) {
+    @toy is some(now) and now.glove.is_rebanded(before.glove, finger, is_on)
+  }
+
   if edit @toy is some(toy) { toy.set_band(finger, is_on) }
 }
 

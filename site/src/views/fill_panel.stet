@@ -37,13 +37,7 @@ pub view FillPanel() {
         <Icon name={icons.droplets}/>
         if @pouring == :filling { "Stop the faucet" } else { "Run the faucet" }
       </button>
-      <button
-        class.primary={@drops >= enough_water}
-        disabled={@drops == 0}
-        on.click={workshop.knot()}
-      >
-        <Icon name={icons.ribbon}/>"Knot the wrist"
-      </button>
+      <KnotButton drops={@drops}/>
     </div>
     <div class="row">
       <button
@@ -56,4 +50,10 @@ pub view FillPanel() {
       <button class="link" on.click={workshop.start_over()}>"Dip a new glove"</button>
     </div>
   </section>
+}
+
+pub view KnotButton(drops: Int) {
+  <button class.primary={drops >= enough_water} disabled={drops == 0} on.click={workshop.knot()}>
+    <Icon name={icons.ribbon}/>"Knot the wrist"
+  </button>
 }

@@ -53,14 +53,18 @@ view PartButtons(part: mold.Part) {
   >
     "Squeeze"
   </button>
-  if part is :finger(finger) {
-    <button
-      class="small band"
-      aria-label="Band the {finger.label}"
-      aria-pressed={workshop.is_banded(finger)}
-      on.click={workshop.set_band(finger, not workshop.is_banded(finger))}
-    >
-      "Band"
-    </button>
-  }
+  if part is :finger(finger) { <BandButton finger={finger}/> }
+}
+
+pub view BandButton(finger: mold.Finger) {
+  claim before workshop.set_band(changed, _) { changed == finger }
+
+  <button
+    class="small band"
+    aria-label="Band the {finger.label}"
+    aria-pressed={workshop.is_banded(finger)}
+    on.click={workshop.set_band(finger, not workshop.is_banded(finger))}
+  >
+    "Band"
+  </button>
 }

@@ -43,10 +43,14 @@ pub view PlayPanel() {
     <Gauges/>
     <TrickList/>
     <div class="row">
-      <button class="link" on.click={workshop.untie()}>"Untie it"</button>
+      <UntieButton/>
       <button class="link" on.click={workshop.start_over()}>"Dip a new glove"</button>
     </div>
   </section>
+}
+
+pub view UntieButton() {
+  <button class="link" on.click={workshop.untie()}>"Untie it"</button>
 }
 
 expect news([], 9999) == "No finger has ballooned. It may need more water."

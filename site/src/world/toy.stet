@@ -80,16 +80,14 @@ pub fn Toy.pour(edit self, pouring: Pouring) {
 }
 
 pub fn Toy.knot(edit self) {
-  claim @glove.wrist == :knotted(old @glove.water())
-  claim @glove.palm == old @glove.palm and @glove.fingers == old @glove.fingers
+  claim @glove.is_retied(old @glove, :knotted(old @glove.water()))
 
   @pouring = :stopped
   @glove.knot()
 }
 
 pub fn Toy.untie(edit self) {
-  claim @glove.wrist == :open
-  claim @glove.palm == old @glove.palm and @glove.fingers == old @glove.fingers
+  claim @glove.is_retied(old @glove, :open)
 
   @let_go()
   @is_hung = true
