@@ -17,13 +17,14 @@ const pascals_a_millimeter = 9.8
 pub type Body {
   pub cuff: Blob,
   pub palm: Blob,
-  pub bulbs: List<Blob>,
+  pub readonly bulbs: List<Blob>,
   angle: F64 = 0.0,
   spin: F64 = 0.0,
   torque: F64 = 0.0,
   // This is gravity as the water feels it in a swing or a fall, with a length of 1 at rest.
   pub readonly felt_gravity: Vec = plane.vec(0, 1),
 }
+  claim @bulbs.size == 5
 
 pub fn Body.new(cuff: Vec) -> Body {
   hand = figure.at_rest(cuff, 0.0)

@@ -21,6 +21,11 @@ pub type Grip { pub readonly part: Part, pub readonly pressure: F64 = 0.0, last_
 
 pub fn Grip.new(part: Part, held: Chamber) -> Grip { Grip { part, last_water: held.water } }
 
+// All of a grip but the part that it's on.
+pub spec data Effort { pressure: F64, last_water: Int }
+
+pub spec fn Grip.effort(self) -> Effort { Effort { pressure: @pressure, last_water: @last_water } }
+
 pub fn Grip.tighten(edit self, held: Chamber) {
   escaped = F64(@last_water - held.water)
   @last_water = held.water

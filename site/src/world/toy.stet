@@ -1,11 +1,12 @@
 // A glove in the kitchen. This joins the water's rules to the body's motion, and to the player.
+import ../rules/chamber { Chamber }
 import ../rules/glove { Glove }
 import ../rules/mold { Finger, Part }
 import ./bench
 import ./blob { Blob, collide, tick }
 import ./body { Body }
 import ./figure { Figure }
-import ./grip { Grip }
+import ./grip { Effort, Grip }
 import ./plane { Vec, center_line, limit, vec }
 import ./stunt { Pull, Stunt }
 
@@ -41,6 +42,7 @@ pub type Toy {
   seconds_held: F64 = 0.0,
   unspent_time: F64 = 0.0,
 }
+  claim @pinches.size == 6
   // Whatever is done to the toy, by these methods or by any that are added, its bands stay as they
   // are and seal their fingers, its knot holds, and it's still made of the same rubber.
   claim every method except [set_band] { @glove.keeps_the_bands_of(old @glove) }
@@ -128,15 +130,23 @@ pub fn Toy.advance(edit self, seconds: F64) {
     if before.is_banded { @glove.fingers[i] == before }
   }
 
+  // Water runs only in a step, which is proved to have no favorite finger.
+  claim never uses Glove.flow except [Toy.step]
+
   @unspent_time += seconds
   while @unspent_time >= tick {
     @unspent_time -= tick
-    @change_scenery()
-    @run_faucet()
-    @move_hands()
-    @move_water()
-    @move_body()
+    @step()
   }
+}
+
+fn Toy.step(edit self) {
+  @change_scenery()
+  @run_faucet()
+  @move_hands()
+  @move_water()
+  @trail_pinches()
+  @move_body()
 }
 
 fn Toy.change_scenery(edit self) {
@@ -175,22 +185,31 @@ fn Toy.move_hands(edit self) {
   if @hold is :squeezing(_, some(seconds)) and @seconds_held > seconds { @let_go() }
   if @hold is :performing(stunt) and @seconds_held > stunt.seconds { @let_go() }
   if edit @hold is :squeezing(grip, _) { grip.tighten(@glove.chamber(grip.part)) }
+}
+
+fn Toy.trail_pinches(edit self) {
+  claim identical(self, Toy { ..old self, pinches: @pinches })
+
   for i, part in mold.parts {
     (goal, lag) = if @grip()?.part == part { (1.0, 0.6) } else { (0.0, 0.08) }
     @pinches[i] = plane.mix(@pinches[i], goal, tick / lag)
   }
 }
 
-fn Toy.move_water(edit self) {
-  pushes = Finger.all.map(finger => {
-    push = @squeeze_on(:palm) - @squeeze_on(:finger(finger)) + @body.head(finger)
-    push.to_int_clamped(-100_000, 100_000)
-  })
+// The pascals that drive water from the palm toward a finger.
+fn Toy.push_on(self, finger: Finger) -> Int {
+  push = @squeeze_on(:palm) - @squeeze_on(:finger(finger)) + @body.head(finger)
+  push.to_int_clamped(-100_000, 100_000)
+}
 
+fn Toy.move_water(edit self) {
+  pushes = Finger.all.map(finger => @push_on(finger))
   @glove.flow(pushes)
 }
 
 fn Toy.move_body(edit self) {
+  claim identical(@glove, old @glove)
+
   @body.cuff.force += @support()
   if @pull() is some(pull) {
     edit held = @body.blob(pull.part)
@@ -223,4 +242,66 @@ fn Toy.support(self) -> Vec {
   if not @is_hung or stretch < 0.0 { return plane.zero }
   upward = (hook - cuff.position).normalize_or_zero()
   upward * (min(stretch, 150.0) * 42_000.0 - cuff.velocity.dot(upward) * 2200.0)
+}
+
+// A squeeze that bears on a finger, which is either on the palm or on the finger itself.
+spec data Squeeze { is_on_palm: Bool, effort: Effort, seconds_held: F64, ends_after: F64? }
+
+// All that a finger's water may depend on. Nothing here says which finger it is.
+spec data Situation {
+  finger: Chamber,
+  palm: Chamber,
+  offset_from_palm: Vec,
+  felt_gravity: Vec,
+  squeeze: Squeeze?,
+  // These decide what the faucet does to the palm.
+  wrist: glove.Wrist,
+  water: Int,
+  pouring: Pouring,
+  peeled: F64,
+  faucet_swing: F64,
+}
+
+spec fn Toy.situation(self, finger: Finger) -> Situation {
+  Situation {
+    finger: @glove.fingers[Int(finger)],
+    palm: @glove.palm,
+    offset_from_palm: @body.bulbs[Int(finger)].position - @body.palm.position,
+    felt_gravity: @body.felt_gravity,
+    squeeze: @squeeze_felt_by(finger),
+    wrist: @glove.wrist,
+    water: @glove.water(),
+    pouring: @pouring,
+    peeled: @peeled,
+    faucet_swing: @faucet_swing,
+  }
+}
+
+spec fn Toy.squeeze_felt_by(self, finger: Finger) -> Squeeze? {
+  :squeezing(grip, ends_after) = @hold else return none
+  is_on_palm = grip.part == :palm
+  if not is_on_palm and grip.part != :finger(finger) { return none }
+  Squeeze { is_on_palm, effort: grip.effort(), seconds_held: @seconds_held, ends_after }
+}
+
+// Any two fingers in the same situation, on one toy or two, have the same water a tick later.
+pub proof fn has_no_favorite_finger(one: Toy, here: Finger, other: Toy, there: Finger) {
+  require identical(one.situation(here), other.situation(there))
+  claim stepped(one).glove.fingers[Int(here)] == stepped(other).glove.fingers[Int(there)]
+
+  spec (one_ready, other_ready) = (ready_to_flow(one), ready_to_flow(other))
+  prove identical(one_ready.situation(here), other_ready.situation(there))
+  prove one_ready.push_on(here) == other_ready.push_on(there)
+}
+
+fn stepped(take toy: Toy) -> Toy {
+  toy.step()
+  toy
+}
+
+fn ready_to_flow(take toy: Toy) -> Toy {
+  toy.change_scenery()
+  toy.run_faucet()
+  toy.move_hands()
+  toy
 }

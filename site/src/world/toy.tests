@@ -30,6 +30,32 @@ test "the finger balloons at the others' expense" {
   }
 }
 
+fn pushes(toy: Toy) -> List<Int> { Finger.all.map(finger => toy.push_on(finger)) }
+
+// On the mold, the fingertips are 28.7, 93.7, 111.2, 104.3 and 77.9 mm below the palm's center.
+test "the water's weight pushes by 6.86 pascals for each millimeter that a fingertip hangs down" {
+  expect pushes(Toy(thin_at(:ring))) == [196, 643, 762, 715, 534]
+}
+
+test "tongs on the palm push toward every finger alike, and tongs on a finger push on it alone" {
+  held = mold.parts[each(0..6)]
+  var toy = hung(thin_at(:ring), 12_000)
+  weight = pushes(toy)
+  toy.squeeze(held)
+
+  // The tongs close for a tenth of a second, while the water and the body are kept still.
+  for _ in 0..60 { toy.move_hands() }
+  for i, finger in Finger.all {
+    squeeze = match held {
+      :palm => 260
+      :finger(pinched) => if pinched == finger { -550 } else { 0 }
+    }
+
+    // The two pushes are each rounded toward zero.
+    expect (toy.push_on(finger) - weight[i] - squeeze).abs() <= 1
+  }
+}
+
 test "a short squeeze leaves no mark" {
   var toy = hung(thin_at(:ring), 12_000)
   toy.squeeze(:palm)
