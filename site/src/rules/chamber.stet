@@ -24,13 +24,27 @@ pub fn Chamber.room(self) -> Int {
   @width * @width * @length / cubic_millimeters_a_drop
 }
 
-pub fn Chamber.fullness(self) -> Int { @water * rubber.snug / @room() }
+pub fn Chamber.fullness(self) -> Int {
+  claim result * @room() <= @water * 1000 < (result + 1) * @room()
 
-pub fn Chamber.pressure(self) -> Int { rubber.pressure(@thickness, @width, @fullness()) }
+  @water * rubber.snug / @room()
+}
+
+pub fn Chamber.pressure(self) -> Int {
+  // This ties each part to what rubber.stet proves about the curve.
+  claim result == rubber.pressure(@thickness, @width, @fullness())
+  claim if @water <= @room() { result == 0 }
+
+  rubber.pressure(@thickness, @width, @fullness())
+}
 
 pub fn Chamber.strength(self) -> Int { rubber.strength(@thickness, @width) }
 
-pub fn Chamber.is_ballooned(self) -> Bool { @fullness() >= rubber.ballooned }
+pub fn Chamber.is_ballooned(self) -> Bool {
+  claim result == (2 * @water >= 7 * @room())
+
+  @fullness() >= rubber.ballooned
+}
 
 // The drops that go from the palm to a finger in one tick, or come back if it's negative. `push`
 // is the pressure from outside that drives water toward the finger: squeezes, weight and swings.
@@ -63,6 +77,12 @@ pub proof fn the_weaker_finger_takes_more(
   require weak.thickness <= strong.thickness and weak.width >= strong.width
   require weak.fullness() == strong.fullness() and not weak.is_banded
   claim if inflow(palm, strong, push) > 0 { inflow(palm, weak, push) >= inflow(palm, strong, push) }
+}
+
+// Of two fingers that are alike, the one that is pushed harder fills at least as fast.
+pub proof fn a_harder_push_moves_more(palm: Chamber, finger: Chamber, soft: Int, hard: Int) {
+  require soft <= hard
+  claim inflow(palm, finger, soft) <= inflow(palm, finger, hard)
 }
 
 const slack_palm = Chamber { thickness: 100, width: 80, length: 66, water: 5000 }

@@ -14,6 +14,7 @@ pub type Glove {
   pub readonly wrist: Wrist = :open,
 }
   claim @fingers.size == 5
+  claim @palm.width == mold.palm_width and @palm.length == mold.palm_length
   claim @palm.water + @fingers.sum(finger => finger.water) <= brim
   claim if @wrist is :knotted(sealed) {
     @palm.water + @fingers.sum(finger => finger.water) == sealed
@@ -53,6 +54,17 @@ pub spec fn Glove.is_rebanded(self, before: Glove, finger: Finger, is_on: Bool) 
 pub fn peel(dipped: Mold) -> Glove? {
   claim (result is none) == not dipped.is_covered()
 
+  // It's empty and open, and each part is as thick as its own coats make it, by the one formula.
+  claim if result is some(made) {
+    made.wrist == :open and every part: Part {
+      made.chamber(part) == Chamber {
+        thickness: mold.thickness(dipped.coats(part)),
+        width: part.width(),
+        length: if part is :finger(finger) { finger.length } else { mold.palm_length },
+      }
+    }
+  }
+
   if not dipped.is_covered() { return none }
   palm = Chamber {
     thickness: mold.thickness(dipped.coats(:palm)),
@@ -83,6 +95,8 @@ pub fn Glove.chamber(self, part: Part) -> Chamber {
 }
 
 pub fn Glove.balloons(self) -> List<Finger> {
+  claim every finger: Finger { result.has(finger) == @fingers[Int(finger)].is_ballooned() }
+
   Finger.all.filter(finger => @finger(finger).is_ballooned())
 }
 
@@ -153,6 +167,8 @@ pub fn Glove.flow(edit self, pushes: [Int]) {
 
   @palm.water -= taken
 }
+
+pub proof fn the_palm_never_balloons(glove: Glove) { claim not glove.palm.is_ballooned() }
 
 // Move a finger to any other place on any glove with the same palm, push it the same, and it ends
 // up with exactly the same water.

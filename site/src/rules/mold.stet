@@ -49,6 +49,19 @@ pub fn thickness(coats: Coats) -> Microns {
   70 + 30 * coats
 }
 
+// Coats and width do count. One more coat makes any finger harder to balloon, and of two fingers
+// with the same coats, the wider is easier.
+pub proof fn coats_and_width_count(finger: Finger, other: Finger, coats: Coats) {
+  require coats > 0
+
+  spec strength = rubber.strength(thickness(coats), finger.width)
+  claim if coats < max_coats {
+    strength < rubber.strength(thickness(coats + 1), finger.width)
+  }
+
+  claim if finger.width > other.width { strength < rubber.strength(thickness(coats), other.width) }
+}
+
 pub type Mold { layers: List<Coats> = [0, 0, 0, 0, 0, 0] }
   claim @layers.size == 6
 
@@ -66,10 +79,9 @@ pub fn Mold.coat(edit self, part: Part) {
 
 // A glove with a bare patch would hold no water.
 pub fn Mold.is_covered(self) -> Bool {
-  claim if result {
-    every part: Part { @coats(part) > 0 }
-  }
+  claim result == every part: Part { @coats(part) > 0 }
 
+  prove every i in 0..6 { @coats(parts[i]) == @layers[i] }
   @layers.all(coats => coats > 0)
 }
 

@@ -58,6 +58,10 @@ pub proof fn is_easier_once_it_bulges(
   claim if hump <= less and more <= valley { before >= after }
   claim if valley <= less { before <= after }
   claim 5 * pressure(thickness, width, valley) < pressure(thickness, width, hump)
+  claim pressure(thickness, width, hump) == strength(thickness, width)
+
+  // Out of stretch, it's as hard to inflate as it was at the hump, so no balloon grows for free.
+  claim if more >= 21_000 { after >= strength(thickness, width) }
 }
 
 pub proof fn thin_and_wide_gives_way(

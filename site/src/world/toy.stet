@@ -289,19 +289,39 @@ pub proof fn has_no_favorite_finger(one: Toy, here: Finger, other: Toy, there: F
   require identical(one.situation(here), other.situation(there))
   claim stepped(one).glove.fingers[Int(here)] == stepped(other).glove.fingers[Int(there)]
 
-  spec (one_ready, other_ready) = (ready_to_flow(one), ready_to_flow(other))
-  prove identical(one_ready.situation(here), other_ready.situation(there))
-  prove one_ready.push_on(here) == other_ready.push_on(there)
+  the_faucet_is_fair(one, here, other, there)
+  the_tongs_are_fair(after_faucet(one), here, after_faucet(other), there)
+  the_pushes_are_fair(after_hands(after_faucet(one)), here, after_hands(after_faucet(other)), there)
 }
 
+proof fn the_faucet_is_fair(one: Toy, here: Finger, other: Toy, there: Finger) {
+  require identical(one.situation(here), other.situation(there))
+  claim identical(after_faucet(one).situation(here), after_faucet(other).situation(there))
+}
+
+proof fn the_tongs_are_fair(one: Toy, here: Finger, other: Toy, there: Finger) {
+  require identical(one.situation(here), other.situation(there))
+  claim identical(after_hands(one).situation(here), after_hands(other).situation(there))
+}
+
+proof fn the_pushes_are_fair(one: Toy, here: Finger, other: Toy, there: Finger) {
+  require identical(one.situation(here), other.situation(there))
+  claim one.push_on(here) == other.push_on(there)
+}
+
+// A claim can't call a method that edits, so these run a step, or a piece of one, on a copy.
 fn stepped(take toy: Toy) -> Toy {
   toy.step()
   toy
 }
 
-fn ready_to_flow(take toy: Toy) -> Toy {
+fn after_faucet(take toy: Toy) -> Toy {
   toy.change_scenery()
   toy.run_faucet()
+  toy
+}
+
+fn after_hands(take toy: Toy) -> Toy {
   toy.move_hands()
   toy
 }
