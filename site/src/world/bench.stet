@@ -23,6 +23,8 @@ pub type Bench {
   wetted: List<Part> = [],
   motion: Motion = :rising,
 }
+  // Coats change only as time passes.
+  claim every pub method except [advance] { @mold == old @mold }
 
 pub fn Bench.new() -> Bench { Bench {} }
 
@@ -34,6 +36,10 @@ pub fn Bench.is_at_rest(self) -> Bool { @motion == :rising and @height == raised
 
 // Latex doesn't stick to soap, so a soaped part stays thin while the others thicken.
 pub fn Bench.toggle_soap(edit self, part: Part) {
+  claim every other: Part {
+    @is_soaped(other) == ((old @soaped).has(other) != (other == part))
+  }
+
   if @is_soaped(part) { @soaped.retain(other => other != part) } else { @soaped.push(part) }
 }
 
@@ -47,6 +53,14 @@ pub fn Bench.let_go(edit self) {
 }
 
 pub fn Bench.advance(edit self, seconds: F64) {
+  // A soaped part takes no coat, and any other takes one at most.
+  claim every part: Part {
+    spec before = (old @mold).coats(part)
+    before <= @mold.coats(part) <= before + if (old @soaped).has(part) { 0 } else { 1 }
+  }
+
+  claim @soaped == old @soaped
+
   @height = match @motion {
     :rising => max(@height - dipping_speed * seconds, raised)
     :plunging => min(@height + dipping_speed * seconds, lowered)
