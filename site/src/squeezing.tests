@@ -1,5 +1,6 @@
 import test_tabs { css, wait }
 import ./player { canvas, color_at, is_watery, move_to, news, press_at, scale, shares, with_glove }
+import ./rules/mold { Finger }
 
 with test_tabs
 
@@ -29,6 +30,26 @@ test "holding the palm balloons the thin finger, which stays until it's squeezed
   wait(5s)
   expect news(tab) == "No finger has ballooned."
   expect 437 < shares(tab)[4] < 700 and shares(tab).sum() == 12_000
+}
+
+// The parts that have less than two thirds of the water that they had, numbered from the palm.
+fn drained(before: [Int], after: [Int]) -> List<Int> {
+  [0, 1, 2, 3, 4, 5].filter(i => 3 * after[i] < 2 * before[i])
+}
+
+test "each finger's button squeezes that finger alone, and so does a press on one" {
+  set_time_limit(120s)
+  tab = with_glove("thumb")
+  before = shares(tab)
+  press_at(tab, 275.0, 325.0)
+  wait(700ms)
+  expect drained(before, shares(tab)) == [3]
+  tab.pointer_up()
+  for i, finger in Finger.all {
+    tab.click("Squeeze the {finger.label}")
+    wait(700ms)
+    expect drained(before, shares(tab)) == [i + 1]
+  }
 }
 
 test "a drag carries the glove, and doesn't squeeze it" {

@@ -1,7 +1,7 @@
 // What is on the bench, and the things that a player can do to it.
 import widgets/toasts
 import ../paint/skin { Latex }
-import ../rules/glove
+import ../rules/glove { Glove }
 import ../rules/mold { Finger, Part }
 import ../world/bench { Bench }
 import ../world/commotion { Commotion }
@@ -66,8 +66,10 @@ pub fn peel() {
   if glove.peel(@workbench.mold) is some(empty) { @toy = Toy(empty) }
 }
 
-// Hands over a filled glove whose fingers were dipped at random.
-pub fn take_ready_made() {
+pub fn take_ready_made() { @toy = Toy(ready_made()) }
+
+// A filled glove whose parts were dipped at random.
+fn ready_made() -> Glove {
   var form = mold.Mold()
   for part in mold.parts {
     for _ in 0..2 + Random.below(3) { form.coat(part) }
@@ -76,7 +78,7 @@ pub fn take_ready_made() {
   var made = glove.peel(form) else panic("every part was given a coat")
   made.pour_in(14_000)
   made.knot()
-  @toy = Toy(made)
+  made
 }
 
 // Starts pouring this way, or stops if it already is.
