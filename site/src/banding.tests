@@ -52,6 +52,21 @@ test "a band is dragged onto a finger and nowhere else, and is tapped off" {
   expect bands(tab) == 0
 }
 
+test "a press beside a band leaves it on, and a drag from a bare finger brings no band" {
+  set_time_limit(120s)
+  tab = with_glove("ring finger")
+  press_at(tab, 275.0, 286.0)
+  move_to(tab, 275.0, 325.0)
+  tab.pointer_up()
+  expect bands(tab) == 0
+  tab.click("Band the middle finger")
+  for y in [215.0, 260.0, 312.0] {
+    press_at(tab, 275.0, y)
+    tab.pointer_up()
+    expect bands(tab) == 1
+  }
+}
+
 test "a button's squeeze goes on while a band is dragged into place" {
   set_time_limit(120s)
   tab = with_glove("thumb")

@@ -118,6 +118,13 @@ test "a dropped glove that's untied and knotted again goes back on its cord" {
   expect toy.body.cuff.position.y < 150.0 and toy.glove.water() == 12_000
 }
 
+test "a band is drawn on its own finger alone" {
+  banded = each(Finger.all)
+  var toy = Toy(thin_at(:ring))
+  toy.set_band(banded, true)
+  expect Finger.all.filter(finger => toy.figure().bulb(finger).is_banded) == [banded]
+}
+
 test "a banded balloon outlasts untying, spilling, refilling and a new knot" {
   var toy = hung(thin_at(:ring), 12_000)
   squeeze_and_rest(edit toy, :palm)
