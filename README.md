@@ -23,32 +23,67 @@ It's written in Stet, whose pages are experimental, and has been tried only in C
 These are proved, for any numbers that don't overflow:
 
 - **A knotted glove holds a fixed whole number of drops.** Its parts always add up to the number
-  that it was knotted on, and none holds less than nothing. Pouring, banding and each frame of
-  squeezing and swinging leave that number alone.
-- **A band seals a finger's share.** Nothing that moves water changes a banded finger, and putting
-  a band on or taking it off moves none.
-- **There's no favorite finger.** Two fingers with the same measurements, water and band, on the
-  same palm and under the same push, have exactly the same water a tick later, whichever fingers
-  they are. Water never runs against the pressure, and does run when there's enough.
+  that it was knotted on, and none holds less than nothing. Only the "Knot the wrist" and "Untie it"
+  buttons change the knot, and neither moves a drop.
+- **A band seals a finger's share.** Nothing that moves water changes a banded finger, and putting a
+  band on or taking it off moves none and changes no other band.
+- **Bands stay as you left them,** even when the glove is untied. Only three things change one: that
+  finger's Band button, a press that finds the band, and letting go of a carried band over the
+  finger. Finding what's under the pointer is only tested.
+- **There's no favorite finger.** Take two fingers with the same measurements, water and band, in
+  the same position from the same palm, and under the same tongs, swing and faucet. They have
+  exactly the same water a tick later, whichever fingers they are. How each swings to its position
+  is only tested. At peeling, every part's coats become thickness by the same formula.
+- **Water follows the pressure.** It never runs against it, and a harder push never moves less. It
+  does run when the difference is 60 pascals, if the finger has a drop to give or the palm has five.
 - **Thin, wide rubber gives way first.** At the same stretch it never pushes back harder than thick,
-  narrow rubber, and under the same push it fills at least as fast.
+  narrow rubber, and under the same push it fills at least as fast. Each coat makes a finger harder
+  to balloon, and with the same coats a wider finger is easier.
 - **Rubber gets easier to inflate once it bulges.** Its pressure rises to a hump, falls to less than
   a fifth of that, and only then rises again.
+- **A soaped part takes no coat,** and **the palm never balloons.**
+
+The rules about the knot and the bands cover every handler and frame on the page, including any
+that's added later, and only the first step's panel can make a new glove. They don't stop
+state/workshop.stet from throwing its whole toy away, as "Dip a new glove" does, or from putting
+back an earlier copy, which nothing does. They also assume Stet's experimental model of pages. No
+proof says what's drawn, that a button does anything, or that the page never panics.
 
 These are only tested:
 
-- Working out the push on each finger, from the tongs and the weight of the water.
-- That a squeeze really does balloon whichever finger is thin, at the others' expense, and that it
-  stays swollen until it's squeezed back.
-- Which parts a dip coats, and how coats become thickness.
+- How large the push on a finger is, from the tongs and the weight of the water.
+- That a squeeze really does balloon the weakest finger, at the others' expense, and all of the next
+  section.
+- Which parts a dip coats, how thick a coat is, and that the ready-made glove favors no part.
 - The dangling, waving and slapping, and that rough play leaves the glove in one piece.
 - The gestures, the buttons, the tricks and the figures in the panel. The drawing is checked at a
   few pixels. When a noise happens is tested, but not how it sounds.
 
+## When a balloon stays
+
+A balloon with no band stays only while the palm and the water's weight push about as hard as its
+rubber pushes back. After one press of Squeeze, on a glove with no bands that's left hanging:
+
+| Drops | Is a balloon left? |
+|-|-|
+| 14,000 or more | Yes, whatever the coats |
+| 10,000 or more | Yes, if some finger has only one or two coats |
+| Any other glove | Not always. At 6,000 drops no finger even balloons |
+
+So a thick glove's balloon can drain with nobody touching it. With coats of 3, 4, 4, 5, 4 and 3 (the
+palm, then from the thumb) and 12,000 drops, the thumb balloons and is back within 8 seconds. Nor is
+one left with five coats all over and 10,000 drops.
+
+A balloon that stays can be squeezed back. It can also drain if the glove is waved, slapped, laid
+down or held up, and when two fingers balloon together, one may take the other's water. Only a band
+is sure to keep it.
+
 ## What it decides that the brief doesn't
 
 - The weight of the water counts as pressure. So on an evenly dipped glove the lowest finger tends
-  to go first, and a balloon can drain back if it's laid down or held up.
+  to go first.
+- The brief says that a squeeze can leave a finger swollen. That's taken to mean that it usually
+  does, as above, and not that every glove keeps its balloon.
 - The palm swells by the same law, but 16,000 drops, which is the brim, are too few to balloon it.
 - The glove never bursts. You can untie it to add or spill water, and its bands stay on.
 

@@ -60,7 +60,7 @@ pub proof fn is_easier_once_it_bulges(
   claim 5 * pressure(thickness, width, valley) < pressure(thickness, width, hump)
   claim pressure(thickness, width, hump) == strength(thickness, width)
 
-  // Out of stretch, it's as hard to inflate as it was at the hump, so no balloon grows for free.
+  // Once it has run out of stretch, it's at least as hard to inflate as it was at the hump.
   claim if more >= 21_000 { after >= strength(thickness, width) }
 }
 
