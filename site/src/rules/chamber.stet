@@ -77,6 +77,15 @@ pub proof fn the_weaker_finger_takes_more(
   require weak.thickness <= strong.thickness and weak.width >= strong.width
   require weak.fullness() == strong.fullness() and not weak.is_banded
   claim if inflow(palm, strong, push) > 0 { inflow(palm, weak, push) >= inflow(palm, strong, push) }
+
+  rubber.thin_and_wide_gives_way(
+    weak.thickness,
+    strong.thickness,
+    weak.width,
+    strong.width,
+    weak.fullness(),
+  )
+  prove weak.pressure() <= strong.pressure()
 }
 
 // Of two fingers that are alike, the one that is pushed harder fills at least as fast.
