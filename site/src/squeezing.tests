@@ -52,6 +52,17 @@ test "each finger's button squeezes that finger alone, and so does a press on on
   }
 }
 
+test "pressing Squeeze over and over balloons the thin finger too" {
+  set_time_limit(120s)
+  tab = with_glove("thumb")
+  for _ in 0..8 {
+    tab.click("Squeeze")
+    wait(400ms)
+  }
+
+  expect news(tab) == "Look at the thumb go!"
+}
+
 test "a drag carries the glove, and doesn't squeeze it" {
   set_time_limit(120s)
   tab = with_glove("ring finger")
