@@ -56,6 +56,25 @@ test "tongs on the palm push toward every finger alike, and tongs on a finger pu
   }
 }
 
+type Tenths = Int where 0 <= it <= 29
+
+test "squeezes that overlap move the same water as one unbroken hold" (
+  part: Part,
+  pauses: [Tenths; 4],
+  is_by_button: [Bool; 4],
+) {
+  set_time_limit(120s)
+  var held = hung(thin_at(:ring), 12_000)
+  var pumped = copy held
+  held.squeeze(part)
+  for i, pause in pauses {
+    pumped.squeeze(part, seconds: if is_by_button[i] { 3.0 } else { none })
+    pumped.advance(F64(pause) / 10.0)
+    held.advance(F64(pause) / 10.0)
+    expect pumped.glove == held.glove
+  }
+}
+
 test "a short squeeze leaves no mark" {
   var toy = hung(thin_at(:ring), 12_000)
   toy.squeeze(:palm)
