@@ -105,7 +105,13 @@ pub fn Toy.set_band(edit self, finger: Finger, is_on: Bool) {
 pub fn Toy.toggle_cord(edit self) { @is_hung = not @is_hung }
 
 pub fn Toy.squeeze(edit self, part: Part, seconds: F64? = none) {
-  @take_hold(:squeezing(Grip(part, @glove.chamber(part)), seconds))
+  // Tongs that are already on this part keep the pressure that they have built up.
+  grip = match @grip() {
+    some(closed) if closed.part == part => closed
+    else => Grip(part, @glove.chamber(part))
+  }
+
+  @take_hold(:squeezing(grip, seconds))
 }
 
 pub fn Toy.drag(edit self, part: Part, to: Vec) {
