@@ -1,6 +1,6 @@
 // Paints a figure so that it looks round and glossy, whether it's the mold or the glove.
 import browser
-import ../rules/mold { Finger, Part }
+import ../rules/mold { Part }
 import ../world/figure { Figure }
 import ../world/outline
 import ../world/plane { Vec, progress, vec }
@@ -44,7 +44,7 @@ pub fn paint(pen: Pen, hand: Figure, tint: fn(Part) -> Tint, paint_inside: fn(Pa
   pen.fill_style = tint(:palm).css()
   pen.fill()
 
-  fingers = Finger.all.sorted_by(finger => hand.bulb(finger).radius)
+  fingers = hand.fingers_back_to_front()
   for part in [Part.palm] + fingers.map(finger => Part.finger(finger)) {
     (shape, edges) = shape_and_edges(hand, part)
     shadow = tint(part).shadow()

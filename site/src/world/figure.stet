@@ -84,6 +84,11 @@ pub fn at_rest(cuff: Vec, fullness: F64) -> Figure {
 
 pub fn Figure.bulb(self, finger: Finger) -> Bulb { @bulbs[Int(finger)] }
 
+// Where fingers overlap, the fattest is in front. All of them are in front of the palm.
+pub fn Figure.fingers_back_to_front(self) -> List<Finger> {
+  Finger.all.sorted_by(finger => @bulb(finger).radius)
+}
+
 pub fn Figure.center(self, part: Part) -> Vec {
   match part {
     :palm => @palm.center

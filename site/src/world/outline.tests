@@ -1,4 +1,19 @@
-import ../samples { dipped, hung }
+import ../samples { dipped, hung, thin_at }
+import ./toy { Toy }
+
+type Fill = Int where 100 <= it <= 16_000
+
+// A glove that has been squeezed, and is now being hauled across the kitchen by one of its parts.
+data Pose { thin: Finger, drops: Fill, held: Part, x: u8, y: u8 }
+
+fn posed(pose: Pose) -> Toy {
+  var toy = hung(thin_at(pose.thin), pose.drops)
+  toy.squeeze(:palm)
+  toy.advance(2.5)
+  toy.drag(pose.held, vec(F64(pose.x) * 2.2, F64(pose.y) * 1.8))
+  toy.advance(0.5)
+  toy
+}
 
 test "a point on a balloon is the balloon, and not the finger that it hides" {
   var toy = hung(dipped([3, 3, 3, 3, 1, 3]), 10_000)
@@ -8,4 +23,20 @@ test "a point on a balloon is the balloon, and not the finger that it hides" {
   expect toy.glove.balloons() == [:ring]
   expect is_inside(point, of_finger(hand, :ring)) and is_inside(point, of_finger(hand, :middle))
   expect part_at(hand, point) == :finger(:ring)
+}
+
+test "in any pose, the part that's found at a point is the one that's painted there" (pose: Pose) {
+  set_time_limit(120s)
+  hand = posed(pose).figure()
+  fingers = hand.fingers_back_to_front().map(finger => (finger, of_finger(hand, finger)))
+  for finger in Finger.all {
+    for along in [0.1, 0.4, 0.7, 1.0] {
+      cut = section(hand, finger, along)
+      for side in [-0.7, 0.0, 0.7] {
+        point = cut.center + cut.across * side
+        (on_top, _) = fingers.last_where(((_, edge)) => is_inside(point, edge)) else continue
+        expect part_at(hand, point) == :finger(on_top)
+      }
+    }
+  }
 }
