@@ -106,7 +106,7 @@ pub fn of_hand(hand: Figure) -> List<Vec> {
 const near_miss = 12.0
 
 pub fn part_at(hand: Figure, point: Vec) -> Part? {
-  for finger in Finger.all {
+  for finger in reverse hand.fingers_back_to_front() {
     if is_inside(point, of_finger(hand, finger)) { return :finger(finger) }
   }
 
