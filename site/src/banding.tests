@@ -1,5 +1,7 @@
 import test_tabs { BrowserTab, css, wait }
-import ./player { color_at, move_to, news, open_page, press_at, shares, with_glove }
+import ./player {
+  color_at, dip, fill_for, move_to, news, open_page, peel, press_at, shares, with_glove,
+}
 import ./rules/mold { Finger }
 
 with test_tabs
@@ -65,6 +67,22 @@ test "a press beside a band leaves it on, and a drag from a bare finger brings n
     tab.pointer_up()
     expect bands(tab) == 1
   }
+}
+
+test "a tap on the end of a band takes off that band, and not the next finger's" {
+  set_time_limit(120s)
+  tab = open_page()
+  dip(tab)
+  peel(tab)
+  fill_for(tab, 500ms)
+  tab.click("Knot the wrist")
+  for finger in ["middle", "ring"] { tab.click("Band the {finger} finger") }
+  wait(6s)
+  end = color_at(tab, 293.0, 223.0)
+  expect end.r > 2 * end.g and end.r > 2 * end.b
+  press_at(tab, 291.0, 223.0)
+  tab.pointer_up()
+  expect sealed_shares(tab).map(share => share is not none) == [false, false, true, false, false]
 }
 
 test "a button's squeeze goes on while a band is dragged into place" {
