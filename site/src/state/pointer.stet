@@ -46,7 +46,7 @@ fn place_of(event: PointerEvent) -> Vec {
 pub fn press(event: PointerEvent) {
   // A press takes off no band but the one that it lands on.
   claim before workshop.set_band(finger, is_on) {
-    not is_on and any band_at(_) returned found { found == finger }
+    not is_on and any outline.band_at(_, _) returned found { found == finger }
   }
 
   if @touch is not none or event.button != 0 { return }
@@ -58,22 +58,15 @@ pub fn press(event: PointerEvent) {
 }
 
 fn gesture_at(place: Vec) -> Gesture? {
-  part = outline.part_at(workshop.hand(), place)
+  hand = workshop.hand()
+  part = outline.part_at(hand, place)
   match workshop.stage {
     :dipping => :pressing_mold(part)
     :filling => :pressing_faucet
-    :playing if band_at(place) is some(finger) => :pressing_band(finger)
+    :playing if outline.band_at(hand, place) is some(finger) => :pressing_band(finger)
     :playing if part is none and distance(place, bands.peg) < 55.0 => :pressing_band(none)
     :playing => :squeezing(try part)
   }
-}
-
-fn band_at(place: Vec) -> Finger? {
-  hand = workshop.hand()
-  Finger.all.first_where(finger => {
-    band = outline.section(hand, finger, outline.band_place)
-    workshop.is_banded(finger) and distance(place, band.center) < 13.0
-  })
 }
 
 pub fn move(event: PointerEvent) {

@@ -119,6 +119,19 @@ fn gap(hand: Figure, finger: Finger, point: Vec) -> F64 {
   distance(point, hand.bulb(finger).center) - hand.bulb(finger).radius
 }
 
+// A press finds a band from this far away.
+const band_reach = 13.0
+
+pub fn band_at(hand: Figure, point: Vec) -> Finger? {
+  Finger.all.first_where(finger => {
+    hand.bulb(finger).is_banded and distance_to_band(hand, finger, point) < band_reach
+  })
+}
+
+fn distance_to_band(hand: Figure, finger: Finger, point: Vec) -> F64 {
+  distance(point, section(hand, finger, band_place).center)
+}
+
 test "each part is found at its own center, and nothing is found beside the hand" {
   hand = figure.at_rest(vec(280, 100), each(0.0, 1.0, 1.5))
   for part in mold.parts { expect part_at(hand, hand.center(part)) == part }

@@ -40,3 +40,17 @@ test "in any pose, the part that's found at a point is the one that's painted th
     }
   }
 }
+
+test "in any pose, a press between two bands finds the one on its side of halfway" (pose: Pose) {
+  set_time_limit(120s)
+  var toy = posed(pose)
+  for finger in Finger.all { toy.set_band(finger, true) }
+  hand = toy.figure()
+  centers = Finger.all.map(finger => section(hand, finger, band_place).center)
+  for i, own in centers {
+    expect band_at(hand, own) == Finger.all[i]
+    others = centers.filter(center => center != own)
+    neighbor = others.min_by(center => distance(own, center)) else panic("there are five bands")
+    expect band_at(hand, own + plane.limit((neighbor - own) * 0.49, 12.0)) == Finger.all[i]
+  }
+}
