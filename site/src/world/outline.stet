@@ -123,9 +123,9 @@ fn gap(hand: Figure, finger: Finger, point: Vec) -> F64 {
 const band_reach = 13.0
 
 pub fn band_at(hand: Figure, point: Vec) -> Finger? {
-  Finger.all.first_where(finger => {
-    hand.bulb(finger).is_banded and distance_to_band(hand, finger, point) < band_reach
-  })
+  banded = Finger.all.filter(finger => hand.bulb(finger).is_banded)
+  nearest = try banded.min_by(finger => distance_to_band(hand, finger, point))
+  if distance_to_band(hand, nearest, point) < band_reach { nearest } else { none }
 }
 
 fn distance_to_band(hand: Figure, finger: Finger, point: Vec) -> F64 {
