@@ -88,6 +88,16 @@ test "an interrupted touch lets go, but a second finger lifting doesn't" {
   expect news(tab) == "Look at the thumb go!"
 }
 
+test "a stray touch that's interrupted doesn't end the mouse's squeeze" {
+  set_time_limit(120s)
+  tab = with_glove("thumb")
+  press_at(tab, 280.0, 215.0)
+  tab.finger_down(canvas, 430.0 * scale(tab), 215.0 * scale(tab))
+  tab.cancel_touch()
+  wait(2s)
+  expect news(tab) == "Look at the thumb go!"
+}
+
 test "a dropped glove can be hung up again" {
   set_time_limit(120s)
   tab = with_glove("thumb")
