@@ -22,6 +22,10 @@ data Touch { id: Int, start: Vec, place: Vec, gesture: Gesture }
 // Only the first pointer that's down counts.
 var touch: Touch? = none
 
+spec fn is_stray(event: PointerEvent, first: Touch?) -> Bool {
+  first is some(held) and held.id != event.id
+}
+
 pub live carried_band: Vec? = if @touch?.gesture == :carrying_band { @touch?.place } else { none }
 
 // A gesture belongs to its stage, and a key or a second finger can change that in the middle of it.
@@ -44,6 +48,8 @@ fn place_of(event: PointerEvent) -> Vec {
 }
 
 pub fn press(event: PointerEvent) {
+  claim if is_stray(event, old @touch) { identical(@touch, old @touch) }
+
   // A press takes off no band but the one that it lands on.
   claim before workshop.set_band(finger, is_on) {
     not is_on and any outline.band_at(_, _) returned found { found == finger }
@@ -70,6 +76,8 @@ fn gesture_at(place: Vec) -> Gesture? {
 }
 
 pub fn move(event: PointerEvent) {
+  claim if is_stray(event, old @touch) { identical(@touch, old @touch) }
+
   held = @touch else return
   if held.id != event.id { return }
   place = place_of(event)
@@ -92,6 +100,8 @@ fn as_drag(held: Touch) -> Gesture {
 }
 
 pub fn release(event: PointerEvent) {
+  claim if is_stray(event, old @touch) { identical(@touch, old @touch) }
+
   // Letting go puts on only a band that was being carried, on the finger that it's over.
   claim before workshop.set_band(finger, is_on) {
     is_on
@@ -112,7 +122,13 @@ pub fn release(event: PointerEvent) {
   cancel()
 }
 
-pub fn cancel() {
+pub fn interrupt(event: PointerEvent) {
+  claim if is_stray(event, old @touch) { identical(@touch, old @touch) }
+
+  cancel()
+}
+
+fn cancel() {
   held = @touch else return
   @touch = none
 

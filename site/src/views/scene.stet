@@ -61,7 +61,7 @@ pub view Scene() {
     on.pointerdown={pointer.press(event)}
     on.pointermove={pointer.move(event)}
     on.pointerup={pointer.release(event)}
-    on.pointercancel={pointer.cancel()}
+    on.pointercancel={pointer.interrupt(event)}
     on.contextmenu={event.prevent_default()}
     on.mount={await animate(element)}
   ></canvas>
