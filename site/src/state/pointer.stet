@@ -125,7 +125,7 @@ pub fn release(event: PointerEvent) {
 pub fn interrupt(event: PointerEvent) {
   claim if is_stray(event, old @touch) { identical(@touch, old @touch) }
 
-  cancel()
+  if @touch?.id == event.id { cancel() }
 }
 
 fn cancel() {
