@@ -14,6 +14,19 @@ test "a balloon counts as left only once it has stayed up by itself" {
   expect shown(toy) == [:seal]
 }
 
+test "taking the band off a balloon doesn't count as leaving one" {
+  var toy = hung(thin_at(:ring), 12_000)
+  toy.squeeze(:palm, seconds: 3.0)
+  toy.advance(3.0)
+  toy.set_band(:ring, true)
+  toy.advance(3.0)
+  toy.set_band(:ring, false)
+  toy.advance(0.1)
+  expect shown(toy) == []
+  toy.advance(1.5)
+  expect shown(toy) == [:leave]
+}
+
 test "three fingers can be ballooned as the hint says, by someone who takes a moment to react" {
   var toy = hung(dipped([1, 1, 1, 1, 1, 1]), 16_000)
   toy.squeeze(:palm)
