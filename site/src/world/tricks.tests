@@ -1,4 +1,6 @@
+import ../rules/mold { Finger }
 import ../samples { dipped, hung, thin_at }
+import ./plane
 
 fn shown(toy: Toy) -> List<Trick> { Trick.all.filter(trick => trick.is_shown_by(toy)) }
 
@@ -25,6 +27,38 @@ test "taking the band off a balloon doesn't count as leaving one" {
   expect shown(toy) == []
   toy.advance(1.5)
   expect shown(toy) == [:leave]
+}
+
+type Move = wait | band(Finger) | squeeze | drag | wave
+
+test "a balloon is never counted as left while a hand or its band has lately held it up" (
+  moves: [Move; 8],
+) {
+  set_time_limit(120s)
+  var toy = hung(thin_at(:ring), 12_000)
+  toy.squeeze(:palm, seconds: 3.0)
+  toy.advance(5.0)
+
+  // Each move takes one second. These count the whole seconds that have passed without help.
+  var without_hands = 2, without_band = 2
+  for move in moves {
+    match move {
+      :wait => {}
+      :band(finger) => toy.set_band(finger, not toy.glove.finger(finger).is_banded)
+      :squeeze => toy.squeeze(:palm)
+      :drag => toy.drag(:palm, plane.vec(250, 200))
+      :wave => toy.perform(:wave)
+    }
+
+    toy.advance(1.0)
+    is_handled = move is :squeeze | :drag | :wave
+    if is_handled { toy.let_go() }
+    without_hands = if is_handled { 0 } else { without_hands + 1 }
+    without_band = if toy.glove.finger(:ring).is_banded { 0 } else { without_band + 1 }
+    if toy.glove.balloons() == [:ring] and min(without_hands, without_band) < 2 {
+      expect not shown(toy).has(:leave)
+    }
+  }
 }
 
 test "three fingers can be ballooned as the hint says, by someone who takes a moment to react" {
