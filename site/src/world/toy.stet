@@ -100,6 +100,9 @@ pub fn Toy.set_band(edit self, finger: Finger, is_on: Bool) {
   claim @glove.is_rebanded(old @glove, finger, is_on)
 
   @glove.set_band(finger, is_on)
+
+  // The glove is no longer left alone, but a squeeze or a stunt keeps its time.
+  if @hold is :free { @seconds_held = 0.0 }
 }
 
 pub fn Toy.toggle_cord(edit self) { @is_hung = not @is_hung }
