@@ -1,5 +1,5 @@
 import test_tabs { BrowserTab, css, wait }
-import ./player { color_at, dip, fill_for, is_watery, open_page, peel, press_at }
+import ./player { color_at, dip, fill_for, is_watery, news, open_page, peel, press_at }
 
 with test_tabs
 
@@ -36,6 +36,23 @@ test "the faucet gives 3,000 drops a second until the brim, and the water shows"
   wait(3s)
   expect reading(tab) == ["16,000 drops", "It's full to the brim."]
   expect tab.is_disabled("Run the faucet")
+}
+
+test "a thick glove isn't called ready to knot until it would keep a balloon" {
+  set_time_limit(120s)
+  tab = open_page()
+  for _ in 0..5 { dip(tab) }
+  peel(tab)
+  fill_for(tab, 3400ms)
+  expect reading(tab)
+    == ["10,200 drops", "It's plump, but rubber this thick needs more water to keep a balloon."]
+
+  tab.click("Knot the wrist")
+  expect news(tab) == "No finger has ballooned. It may need more water."
+  tab.click("Untie it")
+  wait(1s)
+  fill_for(tab, 1300ms)
+  expect reading(tab) == ["14,100 drops", "It's plump, and ready to knot."]
 }
 
 test "knotting under a running faucet stops it, and the water can be spilled after untying" {
