@@ -5,6 +5,9 @@ import ./mold { Finger, Mold, Part }
 // Any more than this runs over the cuff.
 pub const brim = 16_000
 
+// With less than this, a squeeze may run out of water before a finger gives way.
+pub const plump = 10_000
+
 // A knot records how much water it was tied on.
 pub type Wrist = open | knotted(Int)
 
@@ -82,6 +85,8 @@ pub fn peel(dipped: Mold) -> Glove? {
 }
 
 pub fn Glove.water(self) -> Int { @palm.water + @fingers.sum(finger => finger.water) }
+
+pub fn Glove.has_enough_water(self) -> Bool { @water() >= plump }
 
 pub fn Glove.is_knotted(self) -> Bool { @wrist is :knotted(_) }
 

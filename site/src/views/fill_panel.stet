@@ -1,13 +1,10 @@
 import icons { Icon }
-import ../rules/glove { brim }
+import ../rules/glove { brim, plump }
 import ../state/workshop
-
-// With less than this, a squeeze may run out of water before a finger gives way.
-pub const enough_water = 10_000
 
 fn advice(drops: Int) -> Str {
   if drops == 0 { return "It's empty." }
-  if drops < enough_water {
+  if drops < plump {
     return "It's still floppy. More water makes a better balloon."
   }
 
@@ -16,6 +13,7 @@ fn advice(drops: Int) -> Str {
 
 pub view FillPanel() {
   live drops = workshop.toy?.glove.water() else 0
+  live has_enough = workshop.toy?.glove.has_enough_water() else false
   live pouring = workshop.toy?.pouring else :stopped
 
   <section class="stack">
@@ -30,14 +28,14 @@ pub view FillPanel() {
     <p role="status" class="advice">{advice(@drops)}</p>
     <div class="actions">
       <button
-        class.primary={@drops < enough_water}
+        class.primary={not @has_enough}
         disabled={@drops == brim}
         on.click={workshop.toggle_pouring(:filling)}
       >
         <Icon name={icons.droplets}/>
         if @pouring == :filling { "Stop the faucet" } else { "Run the faucet" }
       </button>
-      <KnotButton drops={@drops}/>
+      <KnotButton drops={@drops} has_enough={@has_enough}/>
     </div>
     <div class="row">
       <button
@@ -52,8 +50,8 @@ pub view FillPanel() {
   </section>
 }
 
-pub view KnotButton(drops: Int) {
-  <button class.primary={drops >= enough_water} disabled={drops == 0} on.click={workshop.knot()}>
+pub view KnotButton(drops: Int, has_enough: Bool) {
+  <button class.primary={has_enough} disabled={drops == 0} on.click={workshop.knot()}>
     <Icon name={icons.ribbon}/>"Knot the wrist"
   </button>
 }

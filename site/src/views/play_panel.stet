@@ -1,15 +1,14 @@
 import icons { Icon }
 import ../rules/mold { Finger }
 import ../state/workshop
-import ./fill_panel { enough_water }
 import ./gauges { Gauges }
 import ./hump_chart { HumpChart }
 import ./trick_list { TrickList }
 
-fn news(balloons: [Finger], drops: Int) -> Text {
+fn news(balloons: [Finger], has_enough: Bool) -> Text {
   names = balloons.map(finger => "the {finger.label}")
   match names {
-    [] if drops < enough_water => "No finger has ballooned. It may need more water."
+    [] if not has_enough => "No finger has ballooned. It may need more water."
     [] => "No finger has ballooned."
     [only] => "Look at {only} go!"
     else => "Look at {names[..names.size - 1].join(", ")} and {names[names.size - 1]} go!"
@@ -18,6 +17,7 @@ fn news(balloons: [Finger], drops: Int) -> Text {
 
 pub view PlayPanel() {
   live drops = workshop.toy?.glove.water() else 0
+  live has_enough = workshop.toy?.glove.has_enough_water() else false
   live balloons = workshop.toy?.glove.balloons() else []
   live is_hung = workshop.toy?.is_hung else true
 
@@ -38,7 +38,7 @@ pub view PlayPanel() {
         if @is_hung { "Drop" } else { "Hang up" }
       </button>
     </div>
-    <p role="status" class="news">{news(@balloons, @drops)}</p>
+    <p role="status" class="news">{news(@balloons, @has_enough)}</p>
     <HumpChart/>
     <Gauges/>
     <TrickList/>
@@ -53,7 +53,7 @@ pub view UntieButton() {
   <button class="link" on.click={workshop.untie()}>"Untie it"</button>
 }
 
-expect news([], 9999) == "No finger has ballooned. It may need more water."
+expect news([], false) == "No finger has ballooned. It may need more water."
 
-expect news([:thumb, :index, :ring], 12_000)
+expect news([:thumb, :index, :ring], true)
   == "Look at the thumb, the index finger and the ring finger go!"

@@ -48,6 +48,21 @@ test "with 10,000 drops or more, it leaves one if some finger has only one or tw
   expect_a_balloon_to_stay(squeezed(thinned, drops))
 }
 
+test "a squeeze leaves a balloon on any glove, as soon as it's said to have enough water" (
+  coats: [Coats; 6],
+  fewest_coats: Coats,
+) {
+  set_time_limit(120s)
+  thickened = coats.map(count => Int(max(count, fewest_coats)))
+  var glove = dipped(thickened)
+  for _ in 0..160 {
+    if not glove.has_enough_water() { glove.pour_in(100) }
+  }
+
+  expect glove.has_enough_water()
+  expect_a_balloon_to_stay(squeezed(thickened, glove.water()))
+}
+
 // A plain model of the squeeze at which a finger goes. It's the rubber's thickness over its width,
 // less the weight of water on that finger as it hangs.
 fn pascals_to_balloon(finger: Int, coats: Int) -> Int {
