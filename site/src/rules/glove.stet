@@ -86,7 +86,12 @@ pub fn peel(dipped: Mold) -> Glove? {
 
 pub fn Glove.water(self) -> Int { @palm.water + @fingers.sum(finger => finger.water) }
 
-pub fn Glove.has_enough_water(self) -> Bool { @water() >= plump }
+// Whether a squeeze would leave a balloon. A thick one drains unless the palm is fuller, and these
+// figures were found by trying every way to coat a glove.
+pub fn Glove.has_enough_water(self) -> Bool {
+  has_thin_finger = @fingers.any(finger => finger.thickness <= mold.thickness(2))
+  @water() >= if has_thin_finger { plump } else { 14_000 }
+}
 
 pub fn Glove.is_knotted(self) -> Bool { @wrist is :knotted(_) }
 

@@ -2,12 +2,13 @@ import icons { Icon }
 import ../rules/glove { brim, plump }
 import ../state/workshop
 
-fn advice(drops: Int) -> Str {
+fn advice(drops: Int, has_enough: Bool) -> Str {
   if drops == 0 { return "It's empty." }
   if drops < plump {
     return "It's still floppy. More water makes a better balloon."
   }
 
+  if not has_enough { return "It's plump, but rubber this thick needs more water to keep a balloon." }
   if drops < brim { "It's plump, and ready to knot." } else { "It's full to the brim." }
 }
 
@@ -25,7 +26,7 @@ pub view FillPanel() {
     </hgroup>
     <p class="total">{@drops.with_noun("drop", "drops")}</p>
     <progress aria-label="Water in the glove" value={@drops} max={brim}></progress>
-    <p role="status" class="advice">{advice(@drops)}</p>
+    <p role="status" class="advice">{advice(@drops, @has_enough)}</p>
     <div class="actions">
       <button
         class.primary={not @has_enough}
