@@ -1,5 +1,5 @@
 import test_tabs { css, wait }
-import ./player { color_at, dip, news, open_page, shares }
+import ./player { canvas, color_at, dip, news, open_page, shares }
 
 with test_tabs
 
@@ -32,6 +32,19 @@ test "it fits a small phone" {
   tab.click("Skip to a filled glove")
   expect not tab.overflows_horizontally(css("html"))
   expect not tab.overflows_horizontally(css(".gauges"))
+}
+
+test "going back up to Drop with the keyboard brings it out from under the scene" {
+  tab = open_page()
+  tab.resize(700, 800)
+  tab.click("Skip to a filled glove")
+  tab.focus("Dip a new glove")
+  for _ in 0..20 {
+    if not tab.is_focused("Drop") { tab.press("shift+tab") }
+  }
+
+  (button, scene) = (tab.bounding_box("Drop"), tab.bounding_box(canvas))
+  expect tab.is_focused("Drop") and button.y >= scene.y + scene.height
 }
 
 test "it survives being used at random" {
