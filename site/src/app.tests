@@ -47,6 +47,23 @@ test "going back up to Drop with the keyboard brings it out from under the scene
   expect tab.is_focused("Drop") and button.y >= scene.y + scene.height
 }
 
+test "in any shape of window, the scene never covers the control that has the focus" {
+  set_time_limit(120s)
+  tab = open_page()
+  (width, height) = each((360, 560), (700, 800), (900, 950), (800, 380))
+  tab.resize(width, height)
+  focus = css(".panel :focus")
+  for last_control in ["Skip to a filled glove", "Untie it", "Dip a new glove"] {
+    tab.focus(last_control)
+    while tab.count(focus) == 1 {
+      expect not tab.bounding_box(focus).overlaps(tab.bounding_box(canvas))
+      tab.press("shift+tab")
+    }
+
+    tab.press_in(last_control, "enter")
+  }
+}
+
 test "it survives being used at random" {
   set_time_limit(240s)
   tab = open_page()
