@@ -54,6 +54,8 @@ canvas:active { cursor: grabbing }
 
 /* On a phone the scene stays in view while the panel scrolls under it. */
 @media (max-width: 60rem) and (orientation: portrait) {
+  /* This is the scene's height, so that a control that gets the focus scrolls clear of it. */
+  :root { scroll-padding-top: calc(min(100vw, 60dvh) * 500 / 560 + 0.5rem) }
   main { display: flex; flex-direction: column; padding: 0.75rem }
   h1 { font-size: 1.3rem }
   .scene { top: 0; z-index: 5; width: min(100%, 60dvh); align-self: center }
