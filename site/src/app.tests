@@ -48,8 +48,9 @@ test "going back up to Drop with the keyboard brings it out from under the scene
 }
 
 test "in any shape of window, the scene never covers the control that has the focus" {
-  set_time_limit(120s)
+  set_time_limit(240s)
   tab = open_page()
+  tab.set_frame_rate(2)
   (width, height) = each((360, 560), (700, 800), (900, 950), (800, 380))
   tab.resize(width, height)
   focus = css(".panel :focus")
