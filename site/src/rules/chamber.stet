@@ -7,7 +7,14 @@ const cubic_millimeters_a_drop = 64
 // A difference of this many pascals moves one drop in each tick.
 const drag = 60
 
-pub type Drops = Int where 0 <= it
+// Any more than this runs over the cuff, so no one part can hold more either.
+pub const brim = 16_000
+
+pub type Drops = Int where 0 <= it <= brim
+
+// A pressure from outside, which drives water toward a finger: squeezes, weight and swings.
+pub const hardest_push = 100_000
+pub type Push = Int where -hardest_push <= it <= hardest_push
 
 pub data Chamber {
   thickness: Microns,
@@ -46,9 +53,8 @@ pub fn Chamber.is_ballooned(self) -> Bool {
   @fullness() >= rubber.ballooned
 }
 
-// The drops that go from the palm to a finger in one tick, or come back if it's negative. `push`
-// is the pressure from outside that drives water toward the finger: squeezes, weight and swings.
-pub fn inflow(palm: Chamber, finger: Chamber, push: Int) -> Int {
+// The drops that go from the palm to a finger in one tick, or come back if it's negative.
+pub fn inflow(palm: Chamber, finger: Chamber, push: Push) -> Int {
   claim if finger.is_banded { result == 0 }
   claim -finger.water <= result and result * 5 <= palm.water
 
@@ -72,7 +78,7 @@ pub proof fn the_weaker_finger_takes_more(
   palm: Chamber,
   weak: Chamber,
   strong: Chamber,
-  push: Int,
+  push: Push,
 ) {
   require weak.thickness <= strong.thickness and weak.width >= strong.width
   require weak.fullness() == strong.fullness() and not weak.is_banded
@@ -89,9 +95,23 @@ pub proof fn the_weaker_finger_takes_more(
 }
 
 // Of two fingers that are alike, the one that is pushed harder fills at least as fast.
-pub proof fn a_harder_push_moves_more(palm: Chamber, finger: Chamber, soft: Int, hard: Int) {
+pub proof fn a_harder_push_moves_more(palm: Chamber, finger: Chamber, soft: Push, hard: Push) {
   require soft <= hard
   claim inflow(palm, finger, soft) <= inflow(palm, finger, hard)
+}
+
+// Of any two fingers with no bands, whatever their shapes, the one whose push is further ahead of
+// its rubber takes at least as much, unless the other has given back all that it had.
+pub proof fn only_pressure_decides(
+  palm: Chamber,
+  ahead: Chamber,
+  ahead_push: Push,
+  behind: Chamber,
+  behind_push: Push,
+) {
+  require not ahead.is_banded and not behind.is_banded
+  require ahead_push - ahead.pressure() >= behind_push - behind.pressure()
+  claim max(inflow(palm, ahead, ahead_push), -behind.water) >= inflow(palm, behind, behind_push)
 }
 
 const slack_palm = Chamber { thickness: 100, width: 80, length: 66, water: 5000 }

@@ -1,9 +1,6 @@
 // The glove, and the account of every drop in it. Only this file can move water.
-import ./chamber { Chamber, Drops, inflow }
+import ./chamber { Chamber, Push, brim, inflow }
 import ./mold { Finger, Mold, Part }
-
-// Any more than this runs over the cuff.
-pub const brim = 16_000
 
 // With less than this, a squeeze may run out of water before a finger gives way.
 pub const plump = 10_000
@@ -110,7 +107,7 @@ pub fn Glove.balloons(self) -> List<Finger> {
   Finger.all.filter(finger => @finger(finger).is_ballooned())
 }
 
-pub fn Glove.pour_in(edit self, drops: Drops) {
+pub fn Glove.pour_in(edit self, drops: Size) {
   claim if old @is_knotted() { identical(self, old self) }
   claim if not old @is_knotted() { @water() == min(old @water() + drops, brim) }
   claim @fingers == old @fingers and @wrist == old @wrist
@@ -119,7 +116,7 @@ pub fn Glove.pour_in(edit self, drops: Drops) {
   @palm.water += min(drops, brim - @water())
 }
 
-pub fn Glove.pour_out(edit self, drops: Drops) {
+pub fn Glove.pour_out(edit self, drops: Size) {
   claim if old @is_knotted() { identical(self, old self) }
   claim if not old @is_knotted() { @palm.water == max(old @palm.water - drops, 0) }
   claim @fingers == old @fingers and @wrist == old @wrist
@@ -152,7 +149,7 @@ pub fn Glove.set_band(edit self, finger: Finger, is_banded: Bool) {
 
 // Lets the water run for one tick, with a push for each finger. Every finger trades with the palm
 // as it was when the tick began, so their order doesn't matter.
-pub fn Glove.flow(edit self, pushes: [Int]) {
+pub fn Glove.flow(edit self, pushes: [Push]) {
   require pushes.size == 5
   claim @water() == old @water() and @wrist == old @wrist
   claim every i, before in old @fingers {
@@ -170,6 +167,10 @@ pub fn Glove.flow(edit self, pushes: [Int]) {
 
   var taken = 0
   for i in 0..5 {
+    invariant every later in i..5 { @fingers[later].water + @palm.water <= brim }
+    invariant taken * 5 <= i * @palm.water
+    invariant @fingers.sum(finger => finger.water) + @palm.water - taken == old @water()
+
     drops = inflow(@palm, @fingers[i], pushes[i])
     @fingers[i].water += drops
     taken += drops
@@ -185,10 +186,10 @@ pub proof fn the_palm_never_balloons(glove: Glove) { claim not glove.palm.is_bal
 pub proof fn has_no_favorite_finger(
   one: Glove,
   here: Finger,
-  pushes: [Int],
+  pushes: [Push],
   other: Glove,
   there: Finger,
-  other_pushes: [Int],
+  other_pushes: [Push],
 ) {
   require pushes.size == 5 and other_pushes.size == 5
   require one.palm == other.palm and one.finger(here) == other.finger(there)
@@ -196,7 +197,7 @@ pub proof fn has_no_favorite_finger(
   claim flowed(one, pushes).finger(here).water == flowed(other, other_pushes).finger(there).water
 }
 
-fn flowed(take glove: Glove, pushes: [Int]) -> Glove {
+fn flowed(take glove: Glove, pushes: [Push]) -> Glove {
   require pushes.size == 5
 
   glove.flow(pushes)

@@ -1,6 +1,6 @@
 import ../samples { dipped, thin_at }
 
-fn push_evenly(edit glove: Glove, push: Int, ticks: Int) {
+fn push_evenly(edit glove: Glove, push: Push, ticks: Int) {
   for _ in 0..ticks { glove.flow([push, push, push, push, push]) }
 }
 

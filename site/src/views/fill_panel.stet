@@ -1,5 +1,6 @@
 import icons { Icon }
-import ../rules/glove { brim, plump }
+import ../rules/chamber { brim }
+import ../rules/glove { plump }
 import ../state/workshop
 
 fn advice(drops: Int, has_enough: Bool) -> Str {
@@ -8,7 +9,10 @@ fn advice(drops: Int, has_enough: Bool) -> Str {
     return "It's still floppy. More water makes a better balloon."
   }
 
-  if not has_enough { return "It's plump, but rubber this thick needs more water to keep a balloon." }
+  if not has_enough {
+    return "It's plump, but rubber this thick needs more water to keep a balloon."
+  }
+
   if drops < brim { "It's plump, and ready to knot." } else { "It's full to the brim." }
 }
 

@@ -1,5 +1,5 @@
 // A pair of tongs closing on one part of the glove.
-import ../rules/chamber { Chamber }
+import ../rules/chamber { Chamber, Drops }
 import ../rules/mold { Part }
 import ./blob { tick }
 import ./body { fullness }
@@ -17,12 +17,12 @@ table pascals_a_second(part: Part) -> F64 {
 // gives way, and the others shrink back.
 const pascals_lost_a_drop = 0.7
 
-pub type Grip { pub readonly part: Part, pub readonly pressure: F64 = 0.0, last_water: Int }
+pub type Grip { pub readonly part: Part, pub readonly pressure: F64 = 0.0, last_water: Drops }
 
 pub fn Grip.new(part: Part, held: Chamber) -> Grip { Grip { part, last_water: held.water } }
 
 // All of a grip but the part that it's on.
-pub spec data Effort { pressure: F64, last_water: Int }
+pub spec data Effort { pressure: F64, last_water: Drops }
 
 pub spec fn Grip.effort(self) -> Effort { Effort { pressure: @pressure, last_water: @last_water } }
 

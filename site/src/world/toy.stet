@@ -1,5 +1,5 @@
 // A glove in the kitchen. This joins the water's rules to the body's motion, and to the player.
-import ../rules/chamber { Chamber }
+import ../rules/chamber { Chamber, Push, hardest_push }
 import ../rules/glove { Glove }
 import ../rules/mold { Finger, Part }
 import ./bench
@@ -139,6 +139,9 @@ pub fn Toy.advance(edit self, seconds: F64) {
     if before.is_banded { @glove.fingers[i] == before }
   }
 
+  // A panic here would end the loop of frames, and freeze the scene for good.
+  claim never panics
+
   // Water runs only in a step, which is proved to have no favorite finger.
   claim never uses Glove.flow except [Toy.step]
 
@@ -167,7 +170,7 @@ fn Toy.change_scenery(edit self) {
 fn Toy.run_faucet(edit self) {
   if @faucet_swing < 1.0 { return }
   match @pouring {
-    :filling if @glove.water() < glove.brim => @glove.pour_in(faucet_drops_a_tick)
+    :filling if @glove.water() < chamber.brim => @glove.pour_in(faucet_drops_a_tick)
     :emptying if @glove.palm.water > 0 => @glove.pour_out(faucet_drops_a_tick)
     else => @pouring = :stopped
   }
@@ -206,9 +209,9 @@ fn Toy.trail_pinches(edit self) {
 }
 
 // The pascals that drive water from the palm toward a finger.
-fn Toy.push_on(self, finger: Finger) -> Int {
+fn Toy.push_on(self, finger: Finger) -> Push {
   push = @squeeze_on(:palm) - @squeeze_on(:finger(finger)) + @body.head(finger)
-  push.to_int_clamped(-100_000, 100_000)
+  push.to_int_clamped(-hardest_push, hardest_push)
 }
 
 fn Toy.move_water(edit self) {
@@ -256,13 +259,14 @@ fn Toy.support(self) -> Vec {
 // A squeeze that bears on a finger, which is either on the palm or on the finger itself.
 spec data Squeeze { is_on_palm: Bool, effort: Effort, seconds_held: F64, ends_after: F64? }
 
+// All that the push on a finger may depend on. Its measurements would give away which it is.
+spec data Load { offset_from_palm: Vec, felt_gravity: Vec, squeeze: Squeeze? }
+
 // All that a finger's water may depend on. Nothing here says which finger it is.
 spec data Situation {
   finger: Chamber,
   palm: Chamber,
-  offset_from_palm: Vec,
-  felt_gravity: Vec,
-  squeeze: Squeeze?,
+  load: Load,
   // These decide what the faucet does to the palm.
   wrist: glove.Wrist,
   water: Int,
@@ -275,14 +279,20 @@ spec fn Toy.situation(self, finger: Finger) -> Situation {
   Situation {
     finger: @glove.fingers[Int(finger)],
     palm: @glove.palm,
-    offset_from_palm: @body.bulbs[Int(finger)].position - @body.palm.position,
-    felt_gravity: @body.felt_gravity,
-    squeeze: @squeeze_felt_by(finger),
+    load: @load(finger),
     wrist: @glove.wrist,
     water: @glove.water(),
     pouring: @pouring,
     peeled: @peeled,
     faucet_swing: @faucet_swing,
+  }
+}
+
+spec fn Toy.load(self, finger: Finger) -> Load {
+  Load {
+    offset_from_palm: @body.bulbs[Int(finger)].position - @body.palm.position,
+    felt_gravity: @body.felt_gravity,
+    squeeze: @squeeze_felt_by(finger),
   }
 }
 
@@ -301,6 +311,8 @@ pub proof fn has_no_favorite_finger(one: Toy, here: Finger, other: Toy, there: F
   the_faucet_is_fair(one, here, other, there)
   the_tongs_are_fair(after_faucet(one), here, after_faucet(other), there)
   the_pushes_are_fair(after_hands(after_faucet(one)), here, after_hands(after_faucet(other)), there)
+  a_tick_follows_the_law(one, here)
+  a_tick_follows_the_law(other, there)
 }
 
 proof fn the_faucet_is_fair(one: Toy, here: Finger, other: Toy, there: Finger) {
@@ -313,9 +325,43 @@ proof fn the_tongs_are_fair(one: Toy, here: Finger, other: Toy, there: Finger) {
   claim identical(after_hands(one).situation(here), after_hands(other).situation(there))
 }
 
-proof fn the_pushes_are_fair(one: Toy, here: Finger, other: Toy, there: Finger) {
-  require identical(one.situation(here), other.situation(there))
+pub proof fn the_pushes_are_fair(one: Toy, here: Finger, other: Toy, there: Finger) {
+  require identical(one.load(here), other.load(there))
   claim one.push_on(here) == other.push_on(there)
+}
+
+// No two fingers of a real glove have the same measurements, so this compares any two. In each
+// tick, the one that's under more pressure gains at least as much, unless the other has run dry.
+pub proof fn only_pressure_decides(toy: Toy, ahead: Finger, behind: Finger) {
+  require not toy.glove.finger(ahead).is_banded and not toy.glove.finger(behind).is_banded
+  require net_push(toy, ahead) >= net_push(toy, behind)
+  claim gain(toy, ahead) >= gain(toy, behind) or stepped(toy).glove.finger(behind).water == 0
+
+  spec ready = after_hands(after_faucet(toy))
+  a_tick_follows_the_law(toy, ahead)
+  a_tick_follows_the_law(toy, behind)
+  chamber.only_pressure_decides(
+    ready.glove.palm,
+    toy.glove.finger(ahead),
+    ready.push_on(ahead),
+    toy.glove.finger(behind),
+    ready.push_on(behind),
+  )
+}
+
+proof fn a_tick_follows_the_law(toy: Toy, finger: Finger) {
+  spec ready = after_hands(after_faucet(toy))
+  spec drops = chamber.inflow(ready.glove.palm, toy.glove.finger(finger), ready.push_on(finger))
+  claim gain(toy, finger) == drops
+}
+
+// The push on a finger in the coming tick, less what its own rubber pushes back.
+spec fn net_push(toy: Toy, finger: Finger) -> Int {
+  after_hands(after_faucet(toy)).push_on(finger) - toy.glove.finger(finger).pressure()
+}
+
+spec fn gain(toy: Toy, finger: Finger) -> Int {
+  stepped(toy).glove.finger(finger).water - toy.glove.finger(finger).water
 }
 
 // A claim can't call a method that edits, so these run a step, or a piece of one, on a copy.
