@@ -5,7 +5,7 @@ import ./state/pointer
 import ./state/sound
 import ./state/workshop
 import ./views/dip_panel { DipPanel }
-import ./views/fill_panel { FillPanel, KnotButton }
+import ./views/fill_panel { FillPanel, KnotButton, NewGloveButton }
 import ./views/gauges { BandButton }
 import ./views/play_panel { PlayPanel, UntieButton }
 import ./views/scene { Scene }
@@ -21,9 +21,10 @@ claim never uses Glove.untie except [workshop.untie]
 claim never uses Glove.knot except [KnotButton, workshop.take_ready_made]
 claim never uses Glove.knot except [workshop.knot, workshop.take_ready_made]
 
-// Nor can anything get around them by swapping in another glove.
+// Nor can anything get around them by swapping in another glove, or by throwing this one away.
 claim never uses Toy.new except [DipPanel]
 claim never uses glove.peel except [DipPanel]
+claim never uses workshop.start_over except [DipPanel, NewGloveButton]
 
 view Page() {
   <main on.click={sound.prepare()}>

@@ -50,7 +50,7 @@ pub view FillPanel() {
       >
         if @pouring == :emptying { "Stop spilling" } else { "Spill some out" }
       </button>
-      <button class="link" on.click={workshop.start_over()}>"Dip a new glove"</button>
+      <NewGloveButton/>
     </div>
   </section>
 }
@@ -59,4 +59,8 @@ pub view KnotButton(drops: Int, has_enough: Bool) {
   <button class.primary={has_enough} disabled={drops == 0} on.click={workshop.knot()}>
     <Icon name={icons.ribbon}/>"Knot the wrist"
   </button>
+}
+
+pub view NewGloveButton() {
+  <button class="link" on.click={workshop.start_over()}>"Dip a new glove"</button>
 }

@@ -1,6 +1,7 @@
 import icons { Icon }
 import ../rules/mold { Finger }
 import ../state/workshop
+import ./fill_panel { NewGloveButton }
 import ./gauges { Gauges }
 import ./hump_chart { HumpChart }
 import ./trick_list { TrickList }
@@ -44,7 +45,7 @@ pub view PlayPanel() {
     <TrickList/>
     <div class="row">
       <UntieButton/>
-      <button class="link" on.click={workshop.start_over()}>"Dip a new glove"</button>
+      <NewGloveButton/>
     </div>
   </section>
 }
