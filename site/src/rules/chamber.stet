@@ -62,8 +62,8 @@ pub fn inflow(palm: Chamber, finger: Chamber, push: Push) -> Int {
   spec lead = palm.pressure() + push - finger.pressure()
   claim if result > 0 { lead > 0 }
   claim if result < 0 { lead < 0 }
-  claim if not finger.is_banded and lead >= drag and palm.water >= 5 { result > 0 }
-  claim if not finger.is_banded and lead <= -drag and finger.water > 0 { result < 0 }
+  claim if not finger.is_banded and lead >= 60 and palm.water >= 5 { result > 0 }
+  claim if not finger.is_banded and lead <= -60 and finger.water > 0 { result < 0 }
 
   if finger.is_banded { return 0 }
   wanted = (palm.pressure() + push - finger.pressure()) / drag
