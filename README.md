@@ -18,6 +18,20 @@ It's written in Stet, whose pages are experimental, and has been tried only in C
     stet test           # runs its tests, some of which need Chromium
     stet release        # writes the site to site/dist
 
+## Questions for the owner
+
+- **Should the water's weight count as pressure?** It does now, so a finger that hangs low has a head
+  start, and on an evenly dipped glove the middle finger goes though the thumb is wider. The "Gives
+  at" column shows the rubber alone. On about one glove in six its lowest finger isn't the one that
+  balloons, and the palm, which never does, has the lowest figure of all. The weight could be left
+  out of the flow, or put into the column.
+- **Should a glove be kept?** A reload loses the mold, the glove and the tricks. "Dip a new glove",
+  "Clean the mold" and "Skip to a filled glove" discard work without asking. The page could save,
+  or offer Undo.
+- **Should every glove keep its balloon?** The brief says that a squeeze can leave a finger swollen.
+  That's taken to mean a glove with enough water (see "When a balloon stays"). Softer rubber past the
+  hump would keep more balloons, and make them harder to squeeze back.
+
 ## Its rules
 
 These are proved, for any numbers that don't overflow:
@@ -30,28 +44,32 @@ These are proved, for any numbers that don't overflow:
 - **Bands stay as you left them,** even when the glove is untied. Only three things change one: that
   finger's Band button, a press that finds the band, and letting go of a carried band over the
   finger. Finding what's under the pointer is only tested.
-- **There's no favorite finger.** Take two fingers with the same measurements, water and band, in
-  the same position from the same palm, and under the same tongs, swing and faucet. They have
-  exactly the same water a tick later, whichever fingers they are. How each swings to its position
+- **There's no favorite finger.** Of any two fingers with no bands, the one whose push is further
+  ahead of its rubber gains at least as much in each tick, unless the other has run dry. The push
+  depends only on the tongs, the swing and where the fingertip is from the palm. The rubber's
+  pressure depends only on its thickness, width and stretch. How each finger swings to its position
   is only tested. At peeling, every part's coats become thickness by the same formula.
-- **Water follows the pressure.** It never runs against it, and a harder push never moves less. It
-  does run when the difference is 60 pascals, if the finger has a drop to give or the palm has five.
+- **Water follows the pressure.** It never runs against it, and a harder push never moves less. With
+  no band, it does run when the difference is 60 pascals, if the finger has a drop to give or the
+  palm has five.
 - **Thin, wide rubber gives way first.** At the same stretch it never pushes back harder than thick,
   narrow rubber, and under the same push it fills at least as fast. Each coat makes a finger harder
   to balloon, and with the same coats a wider finger is easier.
 - **Rubber gets easier to inflate once it bulges.** Its pressure rises to a hump, falls to less than
   a fifth of that, and only then rises again.
 - **A soaped part takes no coat,** and **the palm never balloons.**
+- **Moving the glove and its water through a frame never panics.**
 
 The rules about the knot and the bands cover every handler and frame on the page, including any
-that's added later, and only the first step's panel can make a new glove. They don't stop
-state/workshop.stet from throwing its whole toy away, as "Dip a new glove" does, or from putting
-back an earlier copy, which nothing does. They also assume Stet's experimental model of pages. No
-proof says what's drawn, that a button does anything, or that the page never panics.
+that's added later. Only the first step's panel can make a new glove, and only that panel and "Dip a
+new glove" can start over. The claims don't stop new code in state/workshop.stet from throwing its
+whole toy away, or from putting back an earlier copy. They also assume Stet's experimental model of
+pages. No proof says what's drawn, that a button does anything, or that the rest of the page, such
+as the painting and the sound, never panics.
 
 These are only tested:
 
-- How large the push on a finger is, from the tongs and the weight of the water.
+- How large the push on a finger is, and which way it goes, from the tongs and the weight of the water.
 - That a squeeze really does balloon the weakest finger, at the others' expense, and all of the next
   section.
 - Which parts a dip coats, how thick a coat is, and that the ready-made glove favors no part.
@@ -70,7 +88,9 @@ rubber pushes back. After one press of Squeeze, on a glove with no bands that's 
 | 10,000 or more | Yes, if some finger has only one or two coats |
 | Any other glove | Not always. At 6,000 drops no finger even balloons |
 
-So a thick glove's balloon can drain with nobody touching it. With coats of 3, 4, 4, 5, 4 and 3 (the
+The panel calls a glove ready to knot only in the first two cases.
+
+A thick glove's balloon can drain with nobody touching it. With coats of 3, 4, 4, 5, 4 and 3 (the
 palm, then from the thumb) and 12,000 drops, the thumb balloons and is back within 8 seconds. Nor is
 one left with five coats all over and 10,000 drops.
 
@@ -80,10 +100,13 @@ is sure to keep it.
 
 ## What it decides that the brief doesn't
 
-- The weight of the water counts as pressure. So on an evenly dipped glove the lowest finger tends
-  to go first.
-- The brief says that a squeeze can leave a finger swollen. That's taken to mean that it usually
-  does, as above, and not that every glove keeps its balloon.
+- A part takes one coat from each dip, and a new dip begins only once the whole mold has left the
+  latex.
+- A Squeeze button holds on for three seconds. Pressing it again makes the same squeeze last longer.
+- Where fingers overlap, a press finds the one in front, and of two bands it finds the nearer. Only
+  the first pointer that's down counts.
+- "Leave a balloon" takes a balloon with no band, and a second and a half in which the glove isn't
+  held and no band is changed.
 - The palm swells by the same law, but 16,000 drops, which is the brim, are too few to balloon it.
 - The glove never bursts. You can untie it to add or spill water, and its bands stay on.
 
