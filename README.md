@@ -20,17 +20,17 @@ It's written in Stet, whose pages are experimental, and has been tried only in C
 
 ## Questions for the owner
 
-- **Should the water's weight count as pressure?** It does now, so a finger that hangs low has a head
-  start, and on an evenly dipped glove the middle finger goes though the thumb is wider. The "Gives
-  at" column shows the rubber alone. On about one glove in six its lowest finger isn't the one that
-  balloons, and the palm, which never does, has the lowest figure of all. The weight could be left
-  out of the flow, or put into the column.
+- **Should the water's weight count as pressure?** It does now, so a finger that hangs low has a
+  head start, and on an evenly dipped glove the middle finger goes though the thumb is wider. The
+  "Gives at" column shows the rubber alone. On about one glove in six its lowest finger isn't the
+  one that balloons, and the palm, which never does, has the lowest figure of all. The weight could
+  be left out of the flow, or put into the column.
 - **Should a glove be kept?** A reload loses the mold, the glove and the tricks. "Dip a new glove",
   "Clean the mold" and "Skip to a filled glove" discard work without asking. The page could save,
   or offer Undo.
 - **Should every glove keep its balloon?** The brief says that a squeeze can leave a finger swollen.
-  That's taken to mean a glove with enough water (see "When a balloon stays"). Softer rubber past the
-  hump would keep more balloons, and make them harder to squeeze back.
+  That's taken to mean a glove with enough water (see "When a balloon stays"). Softer rubber past
+  the hump would keep more balloons, and make them harder to squeeze back.
 
 ## Its rules
 
@@ -69,7 +69,8 @@ as the painting and the sound, never panics.
 
 These are only tested:
 
-- How large the push on a finger is, and which way it goes, from the tongs and the weight of the water.
+- How large the push on a finger is, and which way it goes, from the tongs and the weight of the
+  water.
 - That a squeeze really does balloon the weakest finger, at the others' expense, and all of the next
   section.
 - Which parts a dip coats, how thick a coat is, and that the ready-made glove favors no part.

@@ -91,6 +91,8 @@ pub proof fn the_weaker_finger_takes_more(
     strong.width,
     weak.fullness(),
   )
+
+  // The weaker finger pushes back less, so the same push is further ahead of it.
   prove weak.pressure() <= strong.pressure()
 }
 

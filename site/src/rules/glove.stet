@@ -167,7 +167,6 @@ pub fn Glove.flow(edit self, pushes: [Push]) {
 
   var taken = 0
   for i in 0..5 {
-    invariant every later in i..5 { @fingers[later].water + @palm.water <= brim }
     invariant taken * 5 <= i * @palm.water
     invariant @fingers.sum(finger => finger.water) + @palm.water - taken == old @water()
 

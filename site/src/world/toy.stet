@@ -325,6 +325,7 @@ proof fn the_tongs_are_fair(one: Toy, here: Finger, other: Toy, there: Finger) {
   claim identical(after_hands(one).situation(here), after_hands(other).situation(there))
 }
 
+// Two fingers under the same load get the same push, whatever their rubber and their water.
 pub proof fn the_pushes_are_fair(one: Toy, here: Finger, other: Toy, there: Finger) {
   require identical(one.load(here), other.load(there))
   claim one.push_on(here) == other.push_on(there)
