@@ -18,20 +18,6 @@ It's written in Stet, whose pages are experimental, and has been tried only in C
     stet test           # runs its tests, some of which need Chromium
     stet release        # writes the site to site/dist
 
-## Questions for the owner
-
-- **Should the water's weight count as pressure?** It does now, so a finger that hangs low has a
-  head start, and on an evenly dipped glove the middle finger goes though the thumb is wider. The
-  "Gives at" column shows the rubber alone. On about one glove in six its lowest finger isn't the
-  one that balloons, and the palm, which never does, has the lowest figure of all. The weight could
-  be left out of the flow, or put into the column.
-- **Should a glove be kept?** A reload loses the mold, the glove and the tricks. "Dip a new glove",
-  "Clean the mold" and "Skip to a filled glove" discard work without asking. The page could save,
-  or offer Undo.
-- **Should every glove keep its balloon?** The brief says that a squeeze can leave a finger swollen.
-  That's taken to mean a glove with enough water (see "When a balloon stays"). Softer rubber past
-  the hump would keep more balloons, and make them harder to squeeze back.
-
 ## Its rules
 
 These are proved, for any numbers that don't overflow:
@@ -101,6 +87,10 @@ is sure to keep it.
 
 ## What it decides that the brief doesn't
 
+- The water's weight counts as pressure, so a finger that hangs low has a head start. On an evenly
+  dipped glove the middle finger goes, though the thumb is wider.
+- A glove with too little water needn't keep its balloon (see "When a balloon stays").
+- There's no saving and no Undo, and the buttons for starting over don't ask first.
 - A part takes one coat from each dip, and a new dip begins only once the whole mold has left the
   latex.
 - A Squeeze button holds on for three seconds. Pressing it again makes the same squeeze last longer.
