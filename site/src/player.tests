@@ -58,6 +58,17 @@ pub fn with_glove(thin: Str) -> BrowserTab {
   tab
 }
 
+// A knotted glove that hangs still, with 14,100 drops and three coats all over.
+pub fn with_even_glove() -> BrowserTab {
+  tab = open_page()
+  for _ in 0..3 { dip(tab) }
+  peel(tab)
+  fill_for(tab, 4700ms)
+  tab.click("Knot the wrist")
+  wait(3s)
+  tab
+}
+
 // The drops in the palm, and then in each finger from the thumb.
 pub fn shares(tab: BrowserTab) -> List<Int> {
   tab.texts(css(".share")).map(text => text.replace(",", "").to_int() else panic("it's no number"))
