@@ -43,6 +43,8 @@ These are proved, for any numbers that don't overflow:
   to balloon, and with the same coats a wider finger is easier.
 - **Rubber gets easier to inflate once it bulges.** Its pressure rises to a hump, falls to less than
   a fifth of that, and only then rises again.
+- **A finger's "Gives at" figure stays steady** while the glove is knotted, however it's squeezed or
+  swung. That the figure is right is only tested.
 - **A soaped part takes no coat,** and **the palm never balloons.**
 - **Moving the glove and its water through a frame never panics.**
 
@@ -58,11 +60,21 @@ These are only tested:
 - How large the push on a finger is, and which way it goes, from the tongs and the weight of the
   water.
 - That a squeeze really does balloon the weakest finger, at the others' expense, and all of the next
-  section.
+  two sections.
 - Which parts a dip coats, how thick a coat is, and that the ready-made glove favors no part.
 - The dangling, waving and slapping, and that rough play leaves the glove in one piece.
 - The gestures, the buttons, the tricks and the figures in the panel. The drawing is checked at a
   few pixels. When a noise happens is tested, but not how it sounds.
+
+## Which finger goes first
+
+A finger's figure under "Gives at" is what its rubber can bear, less what the water's weight puts on
+it when the glove hangs still with no balloon. The palm shows "never", and a banded finger shows
+"sealed". On a glove with enough water, a squeeze of the palm balloons the finger with the lowest
+figure, or one that's within 0.1 kPa of it.
+
+The figures needn't be right for a glove that's swinging, lying down or already has a balloon, and
+they don't decide between fingers that are within 0.1 kPa of each other.
 
 ## When a balloon stays
 

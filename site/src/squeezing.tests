@@ -8,7 +8,7 @@ test "holding the palm balloons the thin finger, which stays until it's squeezed
   set_time_limit(120s)
   tab = with_glove("ring finger")
   expect tab.texts(css("td.strength")).join(", ")
-    == "1.2 kPa, 4.0 kPa, 4.6 kPa, 4.4 kPa, 3.0 kPa, 5.3 kPa"
+    == "never, 3.7 kPa, 3.9 kPa, 3.6 kPa, 2.3 kPa, 4.8 kPa"
   expect news(tab) == "No finger has ballooned." and not is_watery(color_at(tab, 295.0, 385.0))
 
   press_at(tab, 280.0, 215.0)

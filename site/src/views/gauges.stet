@@ -4,9 +4,18 @@ import extra/data_table
 import ../rules/glove { Glove }
 import ../rules/mold
 import ../state/workshop
+import ../world/forecast
 
 pub data Gauge { number: Int, name: Text, strength: Text, water: Int, percent: Int }
 pub Gauge is fields.Fields
+
+fn strength_of(glove: Glove, part: mold.Part) -> Text {
+  match part {
+    :palm => "never"
+    :finger(finger) if glove.finger(finger).is_banded => "sealed"
+    :finger(finger) => "{(F64(forecast.gives_at(glove, finger)) / 1000.0).to_fixed(1)} kPa"
+  }
+}
 
 fn gauges_of(glove: Glove) -> List<Gauge> {
   mold.parts.map(part => {
@@ -14,7 +23,7 @@ fn gauges_of(glove: Glove) -> List<Gauge> {
     Gauge {
       number: part.number(),
       name: part.label().cut(' ').0,
-      strength: "{(F64(chamber.strength()) / 1000.0).to_fixed(1)} kPa",
+      strength: strength_of(glove, part),
       water: chamber.water,
       percent: 100 * chamber.water / max(glove.water(), 1),
     }
@@ -43,6 +52,7 @@ pub view Gauges() {
       }
     }
   </data_table.Table>
+  <small class="muted">"The finger with the lowest figure goes first."</small>
 }
 
 view PartButtons(part: mold.Part) {

@@ -6,6 +6,7 @@ import ./bench
 import ./blob { Blob, collide, tick }
 import ./body { Body }
 import ./figure { Figure }
+import ./forecast { gives_at }
 import ./grip { Effort, Grip }
 import ./plane { Vec, center_line, limit, vec }
 import ./stunt { Pull, Stunt }
@@ -48,6 +49,12 @@ pub type Toy {
   claim every method except [set_band] { @glove.keeps_the_bands_of(old @glove) }
   claim every method except [knot, untie] { @glove.keeps_the_knot_of(old @glove) }
   claim every method { @glove.has_the_rubber_of(old @glove) }
+  // While it's knotted, nothing changes what a finger is said to give at.
+  claim every method {
+    if old @glove.is_knotted() {
+      every finger: Finger { gives_at(@glove, finger) == gives_at(old @glove, finger) }
+    }
+  }
   // Water only moves as time passes.
   claim every pub method except [advance, knot, untie, set_band] { @glove == old @glove }
 
