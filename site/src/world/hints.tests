@@ -2,30 +2,117 @@
 import ../rules/chamber { brim }
 import ../rules/mold { Finger }
 import ../samples { dipped, hung }
+import ./plane { vec }
 import ./toy { Toy }
 import ./tricks { Trick }
+
+type Coats = Int where 1 <= it <= 5
+type Plump = Int where 10_000 <= it <= 16_000
 
 // Time is counted in hundredths of a second.
 const moment = 0.01
 const half_a_second = 50
 
-// Keeps squeezing the palm, and bands each finger half a second after it balloons.
-fn squeeze_and_band(take toy: Toy, trick: Trick) -> Bool {
-  var swollen_for = [0; 5]
-  toy.squeeze(:palm)
-  for _ in 0..1500 {
+// Someone with one pointer has to let go to fetch a band, and a button's squeeze runs out.
+type Style = holding | letting_go | by_button
+
+fn is_done_within(edit toy: Toy, trick: Trick, moments: Int) -> Bool {
+  for _ in 0..moments {
     toy.advance(moment)
     if trick.is_shown_by(toy) { return true }
-    for i, finger in Finger.all {
-      if swollen_for[i] == half_a_second { toy.set_band(finger, true) }
-      if swollen_for[i] > 0 or toy.glove.finger(finger).is_ballooned() { swollen_for[i] += 1 }
-    }
   }
 
   false
 }
 
+fn squeeze(edit toy: Toy, style: Style) {
+  toy.squeeze(:palm, seconds: if style == :by_button { 3.0 } else { none })
+}
+
+fn squeeze_and_let_go(take toy: Toy, trick: Trick, style: Style) -> Bool {
+  squeeze(edit toy, style)
+  for _ in 0..600 {
+    if toy.glove.balloons().is_empty() { toy.advance(moment) }
+  }
+
+  toy.advance(0.5)
+  if style != :by_button { toy.let_go() }
+  is_done_within(edit toy, trick, 500)
+}
+
+// Keeps squeezing the palm, and bands each finger a while after it balloons.
+fn squeeze_and_band(take toy: Toy, trick: Trick, style: Style, delay: Int = half_a_second) -> Bool {
+  var swollen_for = [0; 5]
+  squeeze(edit toy, style)
+  for _ in 0..2000 {
+    if is_done_within(edit toy, trick, 1) { return true }
+    for i, finger in Finger.all {
+      if swollen_for[i] == delay / 2 and style == :letting_go { toy.let_go() }
+      if swollen_for[i] == delay { toy.set_band(finger, true) }
+      if swollen_for[i] > 0 or toy.glove.finger(finger).is_ballooned() { swollen_for[i] += 1 }
+    }
+
+    if toy.seconds_left_alone() > 0.5 { squeeze(edit toy, style) }
+  }
+
+  false
+}
+
+fn swing_at_the_duck(take toy: Toy) -> Bool {
+  (aside, duck) = (vec(110, 150), toy.duck.position)
+  toy.drag(:palm, aside)
+  toy.advance(0.5)
+  for step in 1..=100 {
+    toy.drag(:palm, aside.mix(duck, plane.progress(F64(step), 0.0, 20.0)))
+    if is_done_within(edit toy, :duck, 1) { return true }
+  }
+
+  false
+}
+
+fn with_bands(take toy: Toy, fingers: [Finger]) -> Toy {
+  for finger in fingers { toy.set_band(finger, true) }
+  toy
+}
+
+// The player keeps these coats and drops unless the hint asks for others. This goes by the hint's
+// very words, so that nobody can add or reword one without trying it.
+fn follow_hint(trick: Trick, coats: [Int], drops: Int, style: Style) -> Bool {
+  toy = hung(dipped(coats), drops)
+  match trick.hint {
+    "Squeeze the palm until a finger swells, and let go." => squeeze_and_let_go(toy, trick, style)
+    "Put a band on a finger while it's swollen." => squeeze_and_band(toy, trick, style)
+    "Pull the glove aside and swing it down hard." => swing_at_the_duck(toy)
+    "Narrow is strong. Soap it on the mold, or band the rest." => {
+      soaped = hung(dipped(List.filled(5, max(coats[0], 2)) + [1]), drops)
+      banded = with_bands(toy, [:thumb, :index, :middle, :ring])
+      squeeze_and_let_go(soaped, trick, style) and squeeze_and_let_go(banded, trick, style)
+    }
+    "Band a balloon while it's small, and keep squeezing." => squeeze_and_band(toy, trick, style)
+    "Fill to the brim, and band each finger just as it swells." => {
+      squeeze_and_band(hung(dipped(coats), brim), trick, style)
+    }
+    else => panic("nobody has tried this hint")
+  }
+}
+
+test "on any glove with enough water, each trick's hint works with half a second to react" (
+  trick: Trick,
+  coats: [Coats; 6],
+  drops: Plump,
+  style: Style,
+) {
+  set_time_limit(120s)
+  counts = coats.map(count => Int(count))
+  var filled = dipped(counts)
+  filled.pour_in(drops)
+  expect follow_hint(trick, counts, if filled.has_enough_water() { drops } else { 14_000 }, style)
+}
+
+test "the hint for two at once works on a glove that's only just plump" {
+  expect follow_hint(:pair, [2, 2, 2, 2, 2, 2], 10_000, each(Style.all))
+}
+
 test "the hint for three at once works with half a second to put on each band" {
-  expect Trick.trio.hint == "Fill to the brim, and band each finger just as it swells."
-  expect squeeze_and_band(hung(dipped(List.filled(6, each(3..=5))), brim), :trio)
+  expect follow_hint(:trio, List.filled(6, each(3..=5)), 14_000, each(Style.all))
 }
