@@ -63,6 +63,9 @@ These are only tested:
   two sections.
 - Which parts a dip coats, how thick a coat is, and that the ready-made glove favors no part.
 - The dangling, waving and slapping, and that rough play leaves the glove in one piece.
+- That each trick can be done by following its hint, on a glove with enough water, with half a
+  second to react. The last two hints say which glove they need. The one for "Three at once" works
+  with 0.45 seconds to a second for each band, and someone quicker may need another try.
 - The gestures, the buttons, the tricks and the figures in the panel. The drawing is checked at a
   few pixels. When a noise happens is tested, but not how it sounds.
 

@@ -13,6 +13,8 @@ type Plump = Int where 10_000 <= it <= 16_000
 const moment = 0.01
 const half_a_second = 50
 
+const trio_coats = [2, 2, 1, 2, 2, 1]
+
 // Someone with one pointer has to let go to fetch a band, and a button's squeeze runs out.
 type Style = holding | letting_go | by_button
 
@@ -88,9 +90,11 @@ fn follow_hint(trick: Trick, coats: [Int], drops: Int, style: Style) -> Bool {
       banded = with_bands(toy, [:thumb, :index, :middle, :ring])
       squeeze_and_let_go(soaped, trick, style) and squeeze_and_let_go(banded, trick, style)
     }
-    "Band a balloon while it's small, and keep squeezing." => squeeze_and_band(toy, trick, style)
-    "Fill to the brim, and band each finger just as it swells." => {
-      squeeze_and_band(hung(dipped(coats), brim), trick, style)
+    "Fill a glove of up to four coats to the brim, band a finger as it swells, and keep squeezing." => {
+      squeeze_and_band(hung(dipped(coats.map(count => min(count, 4))), brim), trick, style)
+    }
+    "On a new glove, dip once, soap the index and little fingers, and dip again. Fill to the brim, keep squeezing the palm, and band each finger as it swells." => {
+      squeeze_and_band(hung(dipped(trio_coats), brim), trick, style)
     }
     else => panic("nobody has tried this hint")
   }
@@ -109,10 +113,14 @@ test "on any glove with enough water, each trick's hint works with half a second
   expect follow_hint(trick, counts, if filled.has_enough_water() { drops } else { 14_000 }, style)
 }
 
-test "the hint for two at once works on a glove that's only just plump" {
-  expect follow_hint(:pair, [2, 2, 2, 2, 2, 2], 10_000, each(Style.all))
+test "two at once does need the water and the coats that its hint asks for" {
+  (coats, drops) = each(([2, 2, 2, 2, 2, 2], 10_000), ([1, 5, 5, 5, 5, 5], brim))
+  expect not squeeze_and_band(hung(dipped(coats), drops), :pair, :holding)
+  expect follow_hint(:pair, coats, drops, each(Style.all))
 }
 
-test "the hint for three at once works with half a second to put on each band" {
-  expect follow_hint(:trio, List.filled(6, each(3..=5)), 14_000, each(Style.all))
+test "the hint for three at once works with about half a second for each band, or up to a second" {
+  set_time_limit(120s)
+  toy = hung(dipped(trio_coats), brim)
+  expect squeeze_and_band(toy, :trio, each(Style.all), delay: 5 * each(9..=20))
 }

@@ -1,13 +1,14 @@
 // Things for a player to try with a knotted glove.
 import ./toy { Toy }
 
+// The last two hints name a glove, since on others the first balloons can take too much water.
 pub table Trick | label: Str          | hint: Str {
   leave         | "Leave a balloon"   | "Squeeze the palm until a finger swells, and let go."
   seal          | "Band a balloon"    | "Put a band on a finger while it's swollen."
   duck          | "Squeak the duck"   | "Pull the glove aside and swing it down hard."
   little        | "Balloon the pinky" | "Narrow is strong. Soap it on the mold, or band the rest."
-  pair          | "Two at once"       | "Band a balloon while it's small, and keep squeezing."
-  trio          | "Three at once"     | "Fill to the brim, and band each finger just as it swells."
+  pair          | "Two at once"       | "Fill a glove of up to four coats to the brim, band a finger as it swells, and keep squeezing."
+  trio          | "Three at once"     | "On a new glove, dip once, soap the index and little fingers, and dip again. Fill to the brim, keep squeezing the palm, and band each finger as it swells."
 }
 
 pub fn Trick.is_shown_by(self, toy: Toy) -> Bool {

@@ -61,7 +61,7 @@ test "a balloon is never counted as left while a hand or its band has lately hel
   }
 }
 
-test "three fingers can be ballooned as the hint says, by someone who takes a moment to react" {
+test "someone quick can balloon three fingers of a one-coat glove" {
   var toy = hung(dipped([1, 1, 1, 1, 1, 1]), 16_000)
   toy.squeeze(:palm)
   for _ in 0..600 {
