@@ -79,6 +79,9 @@ figure, or one that's within 0.1 kPa of it.
 The figures needn't be right for a glove that's swinging, lying down or already has a balloon, and
 they don't decide between fingers that are within 0.1 kPa of each other.
 
+The chart shows the race. Each finger has a dot on the curve, and its letter is straight below, in a
+lane of its own. A banded finger's letter is in a square, beside the word "sealed".
+
 ## When a balloon stays
 
 A balloon with no band stays only while the palm and the water's weight push about as hard as its

@@ -128,11 +128,21 @@ h3 { font-size: 0.95rem }
 .tricks .done { background: var(--sunny) }
 .toasts { --toasts-inset: auto auto 2rem 2rem }
 
+/* At the foot of a phone, a toast would cover the chart's letters, and at the top left the bands. */
+@media (max-width: 60rem) and (orientation: portrait) {
+  .toasts { --toasts-inset: 0 0.75rem auto auto; max-width: 65vw }
+}
+
 .hump { margin: 0 }
 .hump svg { display: block; width: 100% }
 .hump figcaption { margin: 0 }
 .hump text { font-size: 11px; text-anchor: middle; fill: var(--foreground) }
 .hump .ground { fill: var(--sunny) }
 .hump .ridge { fill: none; stroke: #e09b12; stroke-width: 2; stroke-linejoin: round }
-.dot circle { fill: #1079ad; stroke: white }
-.dot text { font-size: 10px; font-weight: 700; fill: white }
+.hump .lane { stroke: var(--border) }
+.hump .finish { stroke: #e09b12; stroke-dasharray: 3 3 }
+.hump .stem { stroke: var(--water) }
+.hump .dot, .letter circle { fill: #1079ad }
+.letter rect { fill: #c92f2f }
+.letter text { font-size: 13px; font-weight: 700; fill: white }
+.letter .sealed { font-size: 11px; font-weight: 400; fill: var(--foreground); stroke: var(--background); stroke-width: 4; paint-order: stroke }
