@@ -30,6 +30,8 @@ These are proved, for any numbers that don't overflow:
 - **Bands stay as you left them,** even when the glove is untied. Only three things change one: that
   finger's Band button, a press that finds the band, and letting go of a carried band over the
   finger. Finding what's under the pointer is only tested.
+- **Your glove stays until you start over.** Only "Clean the mold" and "Dip a new glove" throw one
+  away, and nothing puts back an earlier copy. "Keeping the glove" says which edits that rules out.
 - **There's no favorite finger.** Of any two fingers with no bands, the one whose push is further
   ahead of its rubber gains at least as much in each tick, unless the other has run dry. The push
   depends only on the tongs, the swing and where the fingertip is from the palm. The rubber's
@@ -49,11 +51,9 @@ These are proved, for any numbers that don't overflow:
 - **Moving the glove and its water through a frame never panics.**
 
 The rules about the knot and the bands cover every handler and frame on the page, including any
-that's added later. Only the first step's panel can make a new glove, and only that panel and "Dip a
-new glove" can start over. The claims don't stop new code in state/workshop.stet from throwing its
-whole toy away, or from putting back an earlier copy. They also assume Stet's experimental model of
-pages. No proof says what's drawn, that a button does anything, or that the rest of the page, such
-as the painting and the sound, never panics.
+that's added later. They assume Stet's experimental model of pages. No proof says what's drawn, that
+a button does anything, or that the rest of the page, such as the painting and the sound, never
+panics.
 
 These are only tested:
 
@@ -66,8 +66,8 @@ These are only tested:
 - That each trick can be done by following its hint, on a glove with enough water, with half a
   second to react. The last two hints say which glove they need. The one for "Three at once" works
   with 0.45 seconds to a second for each band, and someone quicker may need another try.
-- The gestures, the buttons, the tricks and the figures in the panel. The drawing is checked at a
-  few pixels. When a noise happens is tested, but not how it sounds.
+- The gestures, the buttons, the tricks, and the figures and the chart in the panel. The drawing is
+  checked at a few pixels. When a noise happens is tested, but not how it sounds.
 
 ## Which finger goes first
 
@@ -103,6 +103,21 @@ A balloon that stays can be squeezed back. It can also drain if the glove is wav
 down or held up, and when two fingers balloon together, one may take the other's water. Only a band
 is sure to keep it.
 
+## Keeping the glove
+
+The glove is in a var that only state/keeper.stet can change. This is what stops an edit that would
+throw it away, or put back an earlier copy.
+
+| An edit that does so | Is ruled out by |
+|-|-|
+| By changing the var in any function of state/workshop.stet, old or new, or in any other file | The compiler |
+| By calling a function that discards or makes a glove, for any control but those meant for it | The claims in app.stet, which the compiler checks |
+| In any function that state/keeper.stet has today, or in a new helper or `Move` of theirs | Proof. Each claims what the glove is afterward, with its water, knot and bands |
+| In a new function of state/keeper.stet that other files call, and that has no claim | Only tests, and only if they reach it. They press the buttons, do each trick, and look for the glove |
+
+The keeper's claims are about the glove's rubber, water, knot and bands. Where it hangs and how it's
+held are only tested.
+
 ## What it decides that the brief doesn't
 
 - The water's weight counts as pressure, so a finger that hangs low has a head start. On an evenly
@@ -128,7 +143,7 @@ It's in site/src. The first two folders have no vars or views.
 | rules | The rubber, the mold and the water, in whole numbers |
 | world | Shapes, springs and tongs, which move in 600 ticks a second |
 | paint | The drawing on the canvas |
-| state | The page's vars, the pointer's gestures and the sound |
+| state | The glove's keeper, the page's other vars, the pointer's gestures and the sound |
 | views | The markup |
 
 The page uses Stet's look, icons, toasts and data table. It leaves out the tabs, since its three

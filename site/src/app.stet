@@ -1,10 +1,11 @@
 import icons { Icon }
 import widgets/toasts
 import ./rules/glove { Glove }
+import ./state/keeper
 import ./state/pointer
 import ./state/sound
 import ./state/workshop
-import ./views/dip_panel { DipPanel }
+import ./views/dip_panel { CleanMoldButton, DipPanel }
 import ./views/fill_panel { FillPanel, KnotButton, NewGloveButton }
 import ./views/gauges { BandButton }
 import ./views/play_panel { PlayPanel, UntieButton }
@@ -12,19 +13,20 @@ import ./views/scene { Scene }
 import ./world/toy { Toy }
 
 // These cover every handler, task and frame, including any that's added later. Only the controls
-// for the job can change a band or the knot, and only by way of the workshop's function for it.
+// for the job can change a band or the knot, and only by way of the keeper's function for it.
 // Everything else that can be done to a Toy is proved to leave both alone.
 claim never uses Glove.set_band except [BandButton, pointer.press, pointer.release]
-claim never uses Glove.set_band except [workshop.set_band]
+claim never uses Glove.set_band except [keeper.set_band]
 claim never uses Glove.untie except [UntieButton]
-claim never uses Glove.untie except [workshop.untie]
-claim never uses Glove.knot except [KnotButton, workshop.take_ready_made]
-claim never uses Glove.knot except [workshop.knot, workshop.take_ready_made]
+claim never uses Glove.untie except [keeper.untie]
+claim never uses Glove.knot except [KnotButton, keeper.take_ready_made]
+claim never uses Glove.knot except [keeper.knot, keeper.take_ready_made]
 
 // Nor can anything get around them by swapping in another glove, or by throwing this one away.
 claim never uses Toy.new except [DipPanel]
 claim never uses glove.peel except [DipPanel]
-claim never uses workshop.start_over except [DipPanel, NewGloveButton]
+claim never uses keeper.discard except [CleanMoldButton, NewGloveButton]
+claim never uses workshop.start_over except [CleanMoldButton, NewGloveButton]
 
 view Page() {
   <main on.click={sound.prepare()}>

@@ -1,6 +1,7 @@
 import icons { Icon }
 import ../paint/skin { Latex }
 import ../rules/mold { Part }
+import ../state/keeper
 import ../state/workshop
 
 pub view DipPanel() {
@@ -44,10 +45,14 @@ pub view DipPanel() {
       <small class="muted">"Every part needs a coat before you can peel it off."</small>
     }
     <div class="row">
-      <button class="link" on.click={workshop.start_over()}>"Clean the mold"</button>
-      <button class="link" on.click={workshop.take_ready_made()}>"Skip to a filled glove"</button>
+      <CleanMoldButton/>
+      <button class="link" on.click={keeper.take_ready_made()}>"Skip to a filled glove"</button>
     </div>
   </section>
+}
+
+pub view CleanMoldButton() {
+  <button class="link" on.click={workshop.start_over()}>"Clean the mold"</button>
 }
 
 view SoapButton(part: Part) {

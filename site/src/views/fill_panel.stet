@@ -1,6 +1,7 @@
 import icons { Icon }
 import ../rules/chamber { brim }
 import ../rules/glove { plump }
+import ../state/keeper
 import ../state/workshop
 
 fn advice(drops: Int, has_enough: Bool) -> Str {
@@ -17,9 +18,9 @@ fn advice(drops: Int, has_enough: Bool) -> Str {
 }
 
 pub view FillPanel() {
-  live drops = workshop.toy?.glove.water() else 0
-  live has_enough = workshop.toy?.glove.has_enough_water() else false
-  live pouring = workshop.toy?.pouring else :stopped
+  live drops = keeper.toy?.glove.water() else 0
+  live has_enough = keeper.toy?.glove.has_enough_water() else false
+  live pouring = keeper.toy?.pouring else :stopped
 
   <section class="stack">
     <hgroup>
@@ -45,7 +46,7 @@ pub view FillPanel() {
     <div class="row">
       <button
         class="link"
-        disabled={(workshop.toy?.glove.palm.water else 0) == 0}
+        disabled={(keeper.toy?.glove.palm.water else 0) == 0}
         on.click={workshop.toggle_pouring(:emptying)}
       >
         if @pouring == :emptying { "Stop spilling" } else { "Spill some out" }
@@ -56,7 +57,7 @@ pub view FillPanel() {
 }
 
 pub view KnotButton(drops: Int, has_enough: Bool) {
-  <button class.primary={has_enough} disabled={drops == 0} on.click={workshop.knot()}>
+  <button class.primary={has_enough} disabled={drops == 0} on.click={keeper.knot()}>
     <Icon name={icons.ribbon}/>"Knot the wrist"
   </button>
 }

@@ -3,6 +3,7 @@ import fields
 import extra/data_table
 import ../rules/glove { Glove }
 import ../rules/mold
+import ../state/keeper
 import ../state/workshop
 import ../world/forecast
 
@@ -31,7 +32,7 @@ fn gauges_of(glove: Glove) -> List<Gauge> {
 }
 
 pub view Gauges() {
-  live rows = workshop.toy.map(toy => gauges_of(toy.glove)) else []
+  live rows = keeper.toy.map(toy => gauges_of(toy.glove)) else []
   live columns = [
     data_table.column("name", "Part", sortable: false, cell_class: "name"),
     data_table.column("strength", "Gives at", sortable: false, cell_class: "strength"),
@@ -67,13 +68,13 @@ view PartButtons(part: mold.Part) {
 }
 
 pub view BandButton(finger: mold.Finger) {
-  claim before workshop.set_band(changed, _) { changed == finger }
+  claim before keeper.set_band(changed, _) { changed == finger }
 
   <button
     class="small band"
     aria-label="Band the {finger.label}"
     aria-pressed={workshop.is_banded(finger)}
-    on.click={workshop.set_band(finger, not workshop.is_banded(finger))}
+    on.click={keeper.set_band(finger, not workshop.is_banded(finger))}
   >
     "Band"
   </button>

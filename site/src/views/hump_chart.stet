@@ -2,6 +2,7 @@
 // up, so each finger's letter runs straight below its dot, in a lane of its own.
 import ../rules/mold { Finger }
 import ../rules/rubber
+import ../state/keeper
 import ../state/workshop
 
 const fullest = 21_000
@@ -18,7 +19,7 @@ fn y_of(fullness: Int) -> F64 {
 
 fn lane_of(finger: Finger) -> Int { 95 + 18 * Int(finger) }
 
-fn fullness_of(finger: Finger) -> Int { workshop.toy?.glove.finger(finger).fullness() else 0 }
+fn fullness_of(finger: Finger) -> Int { keeper.toy?.glove.finger(finger).fullness() else 0 }
 
 fn curve() -> Text {
   var points = List<Text>()
@@ -57,7 +58,9 @@ view Letter(finger: Finger) {
   <g class="letter" data-finger={finger.name} transform="translate({@x} {lane_of(finger)})">
     if workshop.is_banded(finger) {
       <rect x="-8" y="-8" width="16" height="16"/>
-      <text class="sealed" x={if @x < 200.0 { 32 } else { -32 }} y="4">"sealed"</text>
+      <text class="sealed" x={if @x < 200.0 { 32 } else { -32 }} y="4">
+        "sealed"
+      </text>
     } else {
       <circle r="8.5"/>
     }

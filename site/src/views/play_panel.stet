@@ -1,5 +1,6 @@
 import icons { Icon }
 import ../rules/mold { Finger }
+import ../state/keeper
 import ../state/workshop
 import ./fill_panel { NewGloveButton }
 import ./gauges { Gauges }
@@ -17,10 +18,10 @@ fn news(balloons: [Finger], has_enough: Bool) -> Text {
 }
 
 pub view PlayPanel() {
-  live drops = workshop.toy?.glove.water() else 0
-  live has_enough = workshop.toy?.glove.has_enough_water() else false
-  live balloons = workshop.toy?.glove.balloons() else []
-  live is_hung = workshop.toy?.is_hung else true
+  live drops = keeper.toy?.glove.water() else 0
+  live has_enough = keeper.toy?.glove.has_enough_water() else false
+  live balloons = keeper.toy?.glove.balloons() else []
+  live is_hung = keeper.toy?.is_hung else true
 
   <section class="stack tight">
     <hgroup>
@@ -51,7 +52,7 @@ pub view PlayPanel() {
 }
 
 pub view UntieButton() {
-  <button class="link" on.click={workshop.untie()}>"Untie it"</button>
+  <button class="link" on.click={keeper.untie()}>"Untie it"</button>
 }
 
 expect news([], false) == "No finger has ballooned. It may need more water."

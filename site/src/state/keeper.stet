@@ -1,0 +1,122 @@
+// Keeps the player's glove. Only this file can change `toy`, and no pub function here takes a Toy
+// or a Glove, so no other file can put back an earlier copy. app.stet says who may discard it.
+//
+// Each function claims what becomes of the toy. For something new that a player can do, add a Move,
+// which the claim on `handle` then covers.
+import ../rules/glove { Glove }
+import ../rules/mold { Finger, Mold, Part }
+import ../world/plane { Vec }
+import ../world/stunt { Stunt }
+import ../world/toy { Pouring, Toy }
+
+// This is none until a glove has been peeled off the mold.
+pub var toy: Toy? = none
+
+pub type Move =
+  | pour(Pouring)
+  | squeeze(part: Part, seconds: F64?)
+  | drag(part: Part, to: Vec)
+  | perform(Stunt)
+  | toggle_cord
+  | let_go
+
+pub fn handle(move: Move) {
+  claim @toy?.glove == old @toy?.glove
+
+  if edit @toy is some(toy) {
+    match move {
+      :pour(pouring) => toy.pour(pouring)
+      :squeeze(part, seconds) => toy.squeeze(part, seconds: seconds)
+      :drag(part, to) => toy.drag(part, to)
+      :perform(stunt) => toy.perform(stunt)
+      :toggle_cord => toy.toggle_cord()
+      :let_go => toy.let_go()
+    }
+  }
+}
+
+pub fn advance(seconds: F64) {
+  claim (@toy is none) == (old @toy is none)
+  claim if old @toy is some(before) {
+    @toy is some(now)
+      and now.glove.keeps_the_knot_of(before.glove)
+      and now.glove.keeps_the_bands_of(before.glove)
+      and now.glove.has_the_rubber_of(before.glove)
+  }
+
+  // Nor is it an earlier copy that happens to have the same knot and bands.
+  claim if old @toy is some(before) { @toy?.glove == advanced(before, seconds).glove }
+
+  if edit @toy is some(toy) { toy.advance(seconds) }
+}
+
+// A claim can't call a method that edits, so this runs it on a copy.
+fn advanced(take toy: Toy, seconds: F64) -> Toy {
+  toy.advance(seconds)
+  toy
+}
+
+pub fn knot() {
+  claim (@toy is none) == (old @toy is none)
+  claim if old @toy is some(before) {
+    @toy is some(now) and now.glove.is_retied(before.glove, :knotted(before.glove.water()))
+  }
+
+  if edit @toy is some(toy) { toy.knot() }
+}
+
+pub fn untie() {
+  claim (@toy is none) == (old @toy is none)
+  claim if old @toy is some(before) {
+    @toy is some(now) and now.glove.is_retied(before.glove, :open)
+  }
+
+  if edit @toy is some(toy) { toy.untie() }
+}
+
+pub fn set_band(finger: Finger, is_on: Bool) {
+  claim (@toy is none) == (old @toy is none)
+  claim if old @toy is some(before) {
+    @toy is some(now) and now.glove.is_rebanded(before.glove, finger, is_on)
+  }
+
+  if edit @toy is some(toy) { toy.set_band(finger, is_on) }
+}
+
+pub fn peel(form: Mold) {
+  claim @toy?.glove == if old @toy is none { glove.peel(form) } else { old @toy?.glove }
+
+  if @toy is none and glove.peel(form) is some(empty) { @toy = Toy(empty) }
+}
+
+pub fn take_ready_made() {
+  claim if old @toy is none {
+    @toy is some(now) and ready_made returned now.glove
+  } else {
+    @toy?.glove == old @toy?.glove
+  }
+
+  if @toy is none { @toy = Toy(ready_made()) }
+}
+
+// A filled glove whose parts were dipped at random.
+fn ready_made() -> Glove {
+  claim result.wrist == :knotted(14_000)
+  claim every finger in result.fingers { finger.water == 0 and not finger.is_banded }
+
+  var form = Mold()
+  for part in mold.parts {
+    for _ in 0..2 + Random.below(3) { form.coat(part) }
+  }
+
+  var made = glove.peel(form) else panic("every part was given a coat")
+  made.pour_in(14_000)
+  made.knot()
+  made
+}
+
+pub fn discard() {
+  claim @toy is none
+
+  @toy = none
+}
