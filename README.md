@@ -73,8 +73,9 @@ These are only tested:
 
 A finger's figure under "Gives at" is what its rubber can bear, less what the water's weight puts on
 it when the glove hangs still with no balloon. The palm shows "never", and a banded finger shows
-"sealed". On a glove with enough water, a squeeze of the palm balloons the finger with the lowest
-figure, or one that's within 0.1 kPa of it.
+"sealed". On a glove with enough water that hangs still with no bands, a squeeze of the palm
+balloons the finger with the lowest figure, or one that's within 0.1 kPa of it. The weights come
+from a table of measurements, which a test compares with the hanging glove.
 
 The figures needn't be right for a glove that's swinging, lying down or already has a balloon, and
 they don't decide between fingers that are within 0.1 kPa of each other.
