@@ -9,7 +9,9 @@ A toy on a 2D canvas. Make a rubber glove, fill it, squeeze its palm, and see wh
    the wall onto a finger, and tap the band to take it off. There are six tricks to try, and a duck.
 
 There are buttons for dipping, soaping, filling, squeezing and banding too, so a keyboard will do.
-"Skip to a filled glove" goes straight to step 3. Nothing is saved when you reload.
+"Skip to a filled glove" goes straight to step 3. The next trick's hint shows in all three steps,
+and so does the button for "Which finger?", a guessing game of ten gloves. Only your best score in
+that game is saved when you reload.
 
 It's written in Stet, whose pages are experimental, and has been tried only in Chromium.
 
@@ -104,6 +106,35 @@ A balloon that stays can be squeezed back. It can also drain if the glove is wav
 down or held up, and when two fingers balloon together, one may take the other's water. Only a band
 is sure to keep it.
 
+## The game, "Which finger?"
+
+Type a game number from 1 to 9999, or leave it blank to have one drawn, and press "Which finger?".
+Anything else gets a message. A number gives everybody the same ten gloves, whatever they call.
+
+In each round a knotted glove of 14,000 drops hangs still. You see each finger's coats and width,
+but no figures, chart or drops, and you can't handle it. Call a finger that has no band, by tapping
+it or by its button. The tongs squeeze the palm, the first finger to balloon is the answer, and a
+right call scores a point. Then the figures show, and until "Next glove" you may do anything to the
+glove but untie it. No call can be changed, and no round counts twice.
+
+| Rounds | Bands | The lowest figure, as it's shown, is below the next by |
+|-|-|-|
+| 1 to 3 | None | 0.8 kPa or more |
+| 4 to 7 | None | 0.2 to 0.4 kPa |
+| 8 to 10 | One, on a finger whose figure would be lowest | 0.2 to 0.4 kPa, among the other four |
+
+No two gloves in a game have the same coats on their fingers. In each round, over all the game
+numbers, each finger is the answer 17% to 23% of the time. The game never steers the water.
+
+A summary ends the game. Only a finished game with a drawn number counts toward your best score, and
+the game still plays if that can't be saved or read.
+
+"Back to my glove" works at any moment, and abandons an unfinished game. Starting a game turns off
+your faucet and lets go of your mold or glove, which then waits untouched. The game earns no tricks.
+
+In windows of 1,280 by 800 and 390 by 800, the glove, the calls, the verdict and "Next glove" need
+no scrolling. Outside the game, nor does the hint in the larger one.
+
 ## Keeping the glove
 
 The glove is in a var that only state/keeper.stet can change. This is what stops an edit that would
@@ -124,7 +155,7 @@ held are only tested.
 - The water's weight counts as pressure, so a finger that hangs low has a head start. On an evenly
   dipped glove the middle finger goes, though the thumb is wider.
 - A glove with too little water needn't keep its balloon (see "When a balloon stays").
-- There's no saving and no Undo, and the buttons for starting over don't ask first.
+- A glove isn't saved, there's no Undo, and the buttons for starting over don't ask first.
 - A part takes one coat from each dip, and a new dip begins only once the whole mold has left the
   latex.
 - A Squeeze button holds on for three seconds. Pressing it again makes the same squeeze last longer.
