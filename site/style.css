@@ -12,13 +12,13 @@
 
 :root, body { background: light-dark(#fbf6ea, #11191b) }
 
-/* The scene takes as much of the window as it can, with the panel beside it. */
+/* The scene takes as much of the window as it can, with the hint below and the panel beside it. */
 main {
   display: grid;
   grid-template:
     "scene header" auto
     "scene panel" 1fr
-    / minmax(0, calc((100dvh - 2.5rem) * 1.12)) var(--panel-width);
+    / minmax(0, calc((100dvh - 5.5rem) * 1.12)) var(--panel-width);
   justify-content: center;
   gap: 1rem 1.75rem;
   max-width: none;
@@ -30,6 +30,7 @@ h1 { margin: 0; font-size: 1.6rem; font-weight: 800; color: var(--primary-text) 
 h2 { font-size: 1.15rem }
 .panel { grid-area: panel; min-width: 0; outline: none }
 .scene { grid-area: scene; align-self: start; position: sticky; top: 1.25rem }
+.next-trick { margin: 0.6rem 0 0; font-size: 0.85rem }
 
 canvas {
   display: block;
@@ -58,7 +59,9 @@ canvas:active { cursor: grabbing }
   :root { scroll-padding-top: calc(min(100vw, 60dvh) * 500 / 560 + 0.5rem) }
   main { display: flex; flex-direction: column; padding: 0.75rem }
   h1 { font-size: 1.3rem }
-  .scene { top: 0; z-index: 5; width: min(100%, 60dvh); align-self: center }
+  .scene { display: contents }
+  .scene canvas { position: sticky; top: 0; z-index: 5; width: min(100%, 60dvh); align-self: center }
+  .next-trick { order: 1; margin: 0 }
 }
 
 .steps { grid-column: span 2; display: flex; gap: 0.4rem; margin: 0; padding: 0; list-style-position: inside }
@@ -126,7 +129,7 @@ h3 { font-size: 0.95rem }
 .tricks { display: grid; grid-template-columns: 1fr 1fr; gap: 0.15rem; margin: 0.25rem 0; padding: 0 }
 .tricks li { display: flex; align-items: center; gap: 0.4rem; margin: 0; padding: 0 0.3rem; border-radius: 1rem }
 .tricks .done { background: var(--sunny) }
-.toasts { --toasts-inset: auto auto 2rem 2rem }
+.toasts { --toasts-inset: auto auto 5.5rem 2rem }
 
 /* At the foot of a phone, a toast would cover the chart's letters, and at the top left the bands. */
 @media (max-width: 60rem) and (orientation: portrait) {

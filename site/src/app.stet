@@ -10,6 +10,7 @@ import ./views/fill_panel { FillPanel, KnotButton, NewGloveButton }
 import ./views/gauges { BandButton }
 import ./views/play_panel { PlayPanel, UntieButton }
 import ./views/scene { Scene }
+import ./views/trick_list { NextTrick }
 import ./world/toy { Toy }
 
 // These cover every handler, task and frame, including any that's added later. Only the controls
@@ -46,7 +47,7 @@ view Page() {
         }
       </ol>
     </header>
-    <div class="scene"><Scene/></div>
+    <div class="scene"><Scene/><NextTrick/></div>
     <div class="panel" tabindex="-1">
       match workshop.stage {
         :dipping => <DipPanel/>

@@ -75,3 +75,9 @@ pub fn shares(tab: BrowserTab) -> List<Int> {
 }
 
 pub fn news(tab: BrowserTab) -> Text { tab.texts(css(".news")).join("") }
+
+// Whether all of something is in a window of this size.
+pub fn is_in_view(tab: BrowserTab, target: Str, width: F64, height: F64) -> Bool {
+  box = tab.bounding_box(target)
+  0.0 <= box.x <= width - box.width and 0.0 <= box.y <= height - box.height and box.height > 0.0
+}

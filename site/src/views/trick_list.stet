@@ -3,8 +3,6 @@ import ../state/workshop
 import ../world/tricks { Trick }
 
 pub view TrickList() {
-  live next = Trick.all.first_where(trick => not workshop.tricks_done.has(trick))
-
   <div>
     <h3>"Tricks: {workshop.tricks_done.size} of {Trick.all.size}"</h3>
     <ul class="tricks">
@@ -17,6 +15,14 @@ pub view TrickList() {
         </li>
       }
     </ul>
-    <small class="muted hint">{@next?.hint else "That's every trick. The dishes can wait."}</small>
   </div>
+}
+
+pub view NextTrick() {
+  live next = Trick.all.first_where(trick => not workshop.tricks_done.has(trick))
+
+  <p class="next-trick">
+    if @next is some(trick) { <strong>"Next trick: {trick.label}. "</strong> }
+    <span class="muted hint">{@next?.hint else "That's every trick. The dishes can wait."}</span>
+  </p>
 }
