@@ -10,21 +10,13 @@ import ../world/forecast
 pub data Gauge { number: Int, name: Text, strength: Text, water: Int, percent: Int }
 pub Gauge is fields.Fields
 
-fn strength_of(glove: Glove, part: mold.Part) -> Text {
-  match part {
-    :palm => "never"
-    :finger(finger) if glove.finger(finger).is_banded => "sealed"
-    :finger(finger) => "{(F64(forecast.gives_at(glove, finger)) / 1000.0).to_fixed(1)} kPa"
-  }
-}
-
 fn gauges_of(glove: Glove) -> List<Gauge> {
   mold.parts.map(part => {
     chamber = glove.chamber(part)
     Gauge {
       number: part.number(),
       name: part.label().cut(' ').0,
-      strength: strength_of(glove, part),
+      strength: forecast.figure(glove, part),
       water: chamber.water,
       percent: 100 * chamber.water / max(glove.water(), 1),
     }

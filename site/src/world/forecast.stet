@@ -2,7 +2,7 @@
 // is in, so a squeeze or a swing doesn't change it.
 import ../rules/chamber { brim }
 import ../rules/glove { Glove }
-import ../rules/mold { Finger }
+import ../rules/mold { Finger, Part }
 
 // With more drops than this the palm stretches, and the fingers hang lower.
 const taut = 9000
@@ -22,4 +22,13 @@ pub fn gives_at(glove: Glove, finger: Finger) -> Int {
   (least, most) = hanging_heads(finger)
   head = least + (most - least) * max(glove.water() - taut, 0) / (brim - taut)
   glove.finger(finger).strength() - head
+}
+
+// What a part shows under "Gives at".
+pub fn figure(glove: Glove, part: Part) -> Text {
+  match part {
+    :palm => "never"
+    :finger(finger) if glove.finger(finger).is_banded => "sealed"
+    :finger(finger) => "{(F64(gives_at(glove, finger)) / 1000.0).to_fixed(1)} kPa"
+  }
 }

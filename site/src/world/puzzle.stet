@@ -1,0 +1,95 @@
+// The ten gloves that a game number stands for.
+import random
+import ../rules/glove { Glove }
+import ../rules/mold { Finger, Mold }
+import ./forecast
+
+pub const rounds = 10
+pub const drops = 14_000
+pub const last_number = 9999
+
+// The palm's coats aren't shown, so they're always the same.
+const palm_coats = 3
+
+pub type GameNumber = Int where 1 <= it <= last_number
+pub type Dipped = Int where 1 <= it <= mold.max_coats
+
+// The coats are listed from the thumb.
+pub data Puzzle { coats: [Dipped; 5], band: Finger? = none }
+
+pub type Level = easy | close | banded
+
+// The first round is 0.
+table level_of(round: Int) -> Level {
+  0..=2 => :easy
+  3..=6 => :close
+  else  => :banded
+}
+
+// The glove with its water, but with no knot or band yet.
+pub fn Puzzle.filled(self) -> Glove {
+  claim result.water() == 14_000 and result.wrist == :open
+
+  var form = Mold()
+  for _ in 0..palm_coats { form.coat(:palm) }
+  for finger in Finger.all {
+    for _ in 0..@coats[Int(finger)] { form.coat(:finger(finger)) }
+  }
+
+  var made = glove.peel(form) else panic("every part was given a coat")
+  made.pour_in(drops)
+  made
+}
+
+// Each finger's figure as it's shown, in tenths of a kilopascal, for one coat and up.
+const figures: List<List<Int>> = List.filled_by(mold.max_coats, i => {
+  even = Puzzle { coats: [i + 1; 5] }.filled()
+  Finger.all.map(finger => (forecast.gives_at(even, finger) + 50) / 100)
+})
+
+fn Puzzle.figure(self, finger: Finger) -> Int { figures[@coats[Int(finger)] - 1][Int(finger)] }
+
+// Whether the figures point to this finger, by as much as the level asks. They only choose the
+// gloves. A round's answer comes from the water.
+fn Puzzle.points_to(self, favorite: Finger, level: Level) -> Bool {
+  if (@band is not none) != (level == :banded) or @band == favorite { return false }
+  lowest = @figure(favorite)
+  if @band is some(banded) and @figure(banded) >= lowest { return false }
+  var lead = Int.max_value()
+  for rival in Finger.all {
+    if rival != favorite and rival != @band { lead = min(lead, @figure(rival) - lowest) }
+  }
+
+  if level == :easy { lead >= 8 } else { 2 <= lead <= 4 }
+}
+
+pub fn deal(number: GameNumber) -> List<Puzzle> {
+  claim result.size == 10
+  claim every later in 0..10 {
+    every earlier in 0..later { result[earlier].coats != result[later].coats }
+  }
+
+  var dice = random.new(number), dealt = List<Puzzle>()
+  for round in 0..rounds {
+    // The finger is drawn before the glove, since far more gloves point to some than to others.
+    favorite = Finger.all[dice.below(5)]
+    dealt.push(find(edit dice, favorite, level_of(round), dealt))
+  }
+
+  dealt
+}
+
+// Draws gloves until one will do. The rarest kind is one in about 200.
+fn find(edit dice: random.Rng, favorite: Finger, level: Level, dealt: [Puzzle]) -> Puzzle {
+  loop {
+    var drawn = Puzzle { coats: [1; 5] }
+    for edit count in drawn.coats { count = 1 + dice.below(mold.max_coats) }
+    if level == :banded {
+      drawn.band = Finger.all.min_by(finger => drawn.figure(finger))
+    }
+
+    if drawn.points_to(favorite, level) and dealt.all(other => other.coats != drawn.coats) {
+      return drawn
+    }
+  }
+}
