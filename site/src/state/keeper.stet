@@ -4,35 +4,16 @@
 // Each function claims what becomes of the toy. For something new that a player can do, add a Move,
 // which the claim on `handle` then covers.
 import ../rules/glove { Glove }
-import ../rules/mold { Finger, Mold, Part }
-import ../world/plane { Vec }
-import ../world/stunt { Stunt }
-import ../world/toy { Pouring, Toy }
+import ../rules/mold { Finger, Mold }
+import ../world/toy { Move, Toy }
 
 // This is none until a glove has been peeled off the mold.
 pub var toy: Toy? = none
 
-pub type Move =
-  | pour(Pouring)
-  | squeeze(part: Part, seconds: F64?)
-  | drag(part: Part, to: Vec)
-  | perform(Stunt)
-  | toggle_cord
-  | let_go
-
 pub fn handle(move: Move) {
   claim @toy?.glove == old @toy?.glove
 
-  if edit @toy is some(toy) {
-    match move {
-      :pour(pouring) => toy.pour(pouring)
-      :squeeze(part, seconds) => toy.squeeze(part, seconds: seconds)
-      :drag(part, to) => toy.drag(part, to)
-      :perform(stunt) => toy.perform(stunt)
-      :toggle_cord => toy.toggle_cord()
-      :let_go => toy.let_go()
-    }
-  }
+  if edit @toy is some(toy) { toy.handle(move) }
 }
 
 pub fn advance(seconds: F64) {

@@ -7,7 +7,7 @@ import ../world/commotion { Commotion }
 import ../world/figure { Figure }
 import ../world/plane { Vec }
 import ../world/stunt { Stunt }
-import ../world/toy { Pouring }
+import ../world/toy { Pouring, button_squeeze_seconds }
 import ../world/tricks { Trick }
 import ./keeper
 import ./sound
@@ -68,7 +68,7 @@ pub fn toggle_pouring(pouring: Pouring) {
 
 pub fn start_squeezing(part: Part) { keeper.handle(:squeeze(part, none)) }
 
-pub fn squeeze_for_a_while(part: Part) { keeper.handle(:squeeze(part, 3.0)) }
+pub fn squeeze_for_a_while(part: Part) { keeper.handle(:squeeze(part, button_squeeze_seconds)) }
 
 pub fn drag(part: Part, to: Vec) { keeper.handle(:drag(part, to)) }
 

@@ -25,6 +25,16 @@ const faucet_drops_a_tick = 5
 
 pub type Pouring = stopped | filling | emptying
 
+pub const button_squeeze_seconds = 3.0
+
+pub type Move =
+  | pour(Pouring)
+  | squeeze(part: Part, seconds: F64?)
+  | drag(part: Part, to: Vec)
+  | perform(Stunt)
+  | toggle_cord
+  | let_go
+
 // What the player is doing to the glove. A squeeze that a button began ends by itself.
 type Hold = free | squeezing(grip: Grip, seconds: F64?) | dragging(Pull) | performing(Stunt)
 
@@ -132,6 +142,17 @@ pub fn Toy.drag(edit self, part: Part, to: Vec) {
 pub fn Toy.perform(edit self, stunt: Stunt) { @take_hold(:performing(stunt)) }
 
 pub fn Toy.let_go(edit self) { @take_hold(:free) }
+
+pub fn Toy.handle(edit self, move: Move) {
+  match move {
+    :pour(pouring) => @pour(pouring)
+    :squeeze(part, seconds) => @squeeze(part, seconds: seconds)
+    :drag(part, to) => @drag(part, to)
+    :perform(stunt) => @perform(stunt)
+    :toggle_cord => @toggle_cord()
+    :let_go => @let_go()
+  }
+}
 
 fn Toy.take_hold(edit self, hold: Hold) {
   @hold = hold

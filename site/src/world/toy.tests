@@ -160,7 +160,7 @@ test "a banded balloon outlasts untying, spilling, refilling and a new knot" {
   expect balloon.is_banded and balloon.is_ballooned()
 }
 
-type Move =
+type Action =
   | squeeze(Part)
   | drag(Part, i16, i16)
   | band(Finger)
@@ -171,7 +171,7 @@ type Move =
 
 test "rough play spills nothing, and leaves the glove whole and in the kitchen" (
   fill: u8,
-  moves: List<Move>,
+  moves: List<Action>,
 ) {
   set_time_limit(120s)
   var toy = hung(dipped([1, 2, 1, 3, 5, 1]), Int(fill) * 60)
