@@ -149,3 +149,30 @@ h3 { font-size: 0.95rem }
 .letter rect { fill: #c92f2f }
 .letter text { font-size: 13px; font-weight: 700; fill: white }
 .letter .sealed { font-size: 11px; font-weight: 400; fill: var(--foreground); stroke: var(--background); stroke-width: 4; paint-order: stroke }
+
+.game-form, .scoreboard { grid-column: span 2; display: flex; flex-wrap: wrap; align-items: center; gap: 0.25rem 0.5rem }
+.game-form input { width: 8rem }
+.game-form p { flex-basis: 100%; margin: 0 }
+.scoreboard { justify-content: space-between }
+.scoreboard p { display: flex; gap: 0.7rem; margin: 0; font-variant-numeric: tabular-nums }
+
+.calls { display: grid; grid-template-columns: repeat(5, minmax(0, 1fr)); gap: 0.3rem }
+
+.calls button {
+  display: grid;
+  align-content: start;
+  justify-content: stretch;
+  gap: 0.1rem;
+  padding: 0.4rem 0;
+  border: 2px solid var(--border);
+  border-radius: var(--radius);
+  background: var(--card);
+  font-size: 0.8rem;
+  text-align: center;
+  opacity: 1;
+}
+
+.calls button:enabled { border-color: var(--primary) }
+.calls strong { text-transform: capitalize }
+.calls span { display: block }
+.calls .sealed { color: light-dark(#b32424, #ff9088) }

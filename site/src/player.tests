@@ -81,3 +81,11 @@ pub fn is_in_view(tab: BrowserTab, target: Str, width: F64, height: F64) -> Bool
   box = tab.bounding_box(target)
   0.0 <= box.x <= width - box.width and 0.0 <= box.y <= height - box.height and box.height > 0.0
 }
+
+pub fn start_game(tab: BrowserTab, number: Str) {
+  tab.type("Game number", number)
+  tab.click("Which finger?")
+}
+
+// The game's number, round and score.
+pub fn scoreboard(tab: BrowserTab) -> Text { tab.texts(css(".scoreboard p > *")).join(", ") }

@@ -3,20 +3,26 @@
 //
 // Each function claims what becomes of the toy. For something new that a player can do, add a Move,
 // which the claim on `handle` then covers.
+//
+// The glove waits while a game is on, so each function has its callers prove that there's none, or
+// else checks that itself.
 import ../rules/glove { Glove }
 import ../rules/mold { Finger, Mold }
 import ../world/toy { Move, Toy }
+import ./referee
 
 // This is none until a glove has been peeled off the mold.
 pub var toy: Toy? = none
 
 pub fn handle(move: Move) {
+  proved require referee.game is none
   claim @toy?.glove == old @toy?.glove
 
   if edit @toy is some(toy) { toy.handle(move) }
 }
 
 pub fn advance(seconds: F64) {
+  proved require referee.game is none
   claim (@toy is none) == (old @toy is none)
   claim if old @toy is some(before) {
     @toy is some(now)
@@ -38,24 +44,29 @@ fn advanced(take toy: Toy, seconds: F64) -> Toy {
 }
 
 pub fn knot() {
+  claim referee.game is none
   claim (@toy is none) == (old @toy is none)
   claim if old @toy is some(before) {
     @toy is some(now) and now.glove.is_retied(before.glove, :knotted(before.glove.water()))
   }
 
+  referee.rule_out_a_game()
   if edit @toy is some(toy) { toy.knot() }
 }
 
 pub fn untie() {
+  claim referee.game is none
   claim (@toy is none) == (old @toy is none)
   claim if old @toy is some(before) {
     @toy is some(now) and now.glove.is_retied(before.glove, :open)
   }
 
+  referee.rule_out_a_game()
   if edit @toy is some(toy) { toy.untie() }
 }
 
 pub fn set_band(finger: Finger, is_on: Bool) {
+  proved require referee.game is none
   claim (@toy is none) == (old @toy is none)
   claim if old @toy is some(before) {
     @toy is some(now) and now.glove.is_rebanded(before.glove, finger, is_on)
@@ -65,18 +76,22 @@ pub fn set_band(finger: Finger, is_on: Bool) {
 }
 
 pub fn peel(form: Mold) {
+  claim referee.game is none
   claim @toy?.glove == if old @toy is none { glove.peel(form) } else { old @toy?.glove }
 
+  referee.rule_out_a_game()
   if @toy is none and glove.peel(form) is some(empty) { @toy = Toy(empty) }
 }
 
 pub fn take_ready_made() {
+  claim referee.game is none
   claim if old @toy is none {
     @toy is some(now) and ready_made returned now.glove
   } else {
     @toy?.glove == old @toy?.glove
   }
 
+  referee.rule_out_a_game()
   if @toy is none { @toy = Toy(ready_made()) }
 }
 
@@ -97,7 +112,9 @@ fn ready_made() -> Glove {
 }
 
 pub fn discard() {
+  claim referee.game is none
   claim @toy is none
 
+  referee.rule_out_a_game()
   @toy = none
 }

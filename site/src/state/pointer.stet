@@ -3,7 +3,7 @@ import ../paint/bands
 import ../rules/mold { Finger, Part }
 import ../world/outline
 import ../world/plane { Vec, distance, vec }
-import ./keeper
+import ./referee
 import ./workshop
 
 // A press that moves this far has become a drag.
@@ -29,9 +29,10 @@ spec fn is_stray(event: PointerEvent, first: Touch?) -> Bool {
 
 pub live carried_band: Vec? = if @touch?.gesture == :carrying_band { @touch?.place } else { none }
 
-// A gesture belongs to its stage, and a key or a second finger can change that in the middle of it.
+// A gesture belongs to its stage and its glove, and a key or a second finger can change those in
+// the middle of it.
 task cancel_between_stages {
-  restart on workshop.stage
+  restart on workshop.stage, referee.round
 
   cancel()
 }
@@ -52,7 +53,7 @@ pub fn press(event: PointerEvent) {
   claim if is_stray(event, old @touch) { identical(@touch, old @touch) }
 
   // A press takes off no band but the one that it lands on.
-  claim before keeper.set_band(finger, is_on) {
+  claim before workshop.set_band(finger, is_on) {
     not is_on and any outline.band_at(_, _) returned found { found == finger }
   }
 
@@ -61,7 +62,7 @@ pub fn press(event: PointerEvent) {
   gesture = gesture_at(start) else return
   @touch = Touch { id: event.id, start, place: start, gesture }
   if gesture is :squeezing(part) { workshop.start_squeezing(part) }
-  if gesture is :pressing_band(some(finger)) { keeper.set_band(finger, false) }
+  if gesture is :pressing_band(some(finger)) { workshop.set_band(finger, false) }
 }
 
 fn gesture_at(place: Vec) -> Gesture? {
@@ -104,7 +105,7 @@ pub fn release(event: PointerEvent) {
   claim if is_stray(event, old @touch) { identical(@touch, old @touch) }
 
   // Letting go puts on only a band that was being carried, on the finger that it's over.
-  claim before keeper.set_band(finger, is_on) {
+  claim before workshop.set_band(finger, is_on) {
     is_on
       and old @touch?.gesture == :carrying_band
       and any outline.part_at(_, _) returned found { found == :finger(finger) }
@@ -116,7 +117,7 @@ pub fn release(event: PointerEvent) {
   match held.gesture {
     :pressing_mold(some(part)) => workshop.toggle_soap(part)
     :pressing_faucet => workshop.toggle_pouring(:filling)
-    :carrying_band if target is some(:finger(finger)) => keeper.set_band(finger, true)
+    :carrying_band if target is some(:finger(finger)) => workshop.set_band(finger, true)
     else => {}
   }
 

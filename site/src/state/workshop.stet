@@ -6,10 +6,12 @@ import ../world/bench { Bench }
 import ../world/commotion { Commotion }
 import ../world/figure { Figure }
 import ../world/plane { Vec }
+import ../world/puzzle { GameNumber }
 import ../world/stunt { Stunt }
-import ../world/toy { Pouring, button_squeeze_seconds }
+import ../world/toy { Move, Pouring, Toy, button_squeeze_seconds }
 import ../world/tricks { Trick }
 import ./keeper
+import ./referee
 import ./sound
 
 pub table Stage | label: Str {
@@ -25,14 +27,23 @@ pub var commotion = Commotion()
 // These carry over from one glove to the next.
 pub var tricks_done: List<Trick> = []
 
-pub live stage: Stage = match keeper.toy {
+// The glove that's in the scene, which is the game's while one is on.
+pub live toy: Toy? = referee.game?.trial.toy else keeper.toy
+
+pub live stage: Stage = match @toy {
   none => :dipping
   some(made) => if made.glove.is_knotted() { :playing } else { :filling }
 }
 
-pub fn hand() -> Figure { keeper.toy?.figure() else @workbench.figure() }
+pub fn hand() -> Figure { @toy?.figure() else @workbench.figure() }
 
 pub fn advance(seconds: F64) {
+  if referee.game is none { advance_own(seconds) }
+}
+
+fn advance_own(seconds: F64) {
+  proved require referee.game is none
+
   if keeper.toy is none { @workbench.advance(seconds) } else { keeper.advance(seconds) }
   if keeper.toy is some(toy) {
     for noise in @commotion.listen(toy, seconds) { sound.play(noise) }
@@ -48,38 +59,72 @@ fn award(trick: Trick) {
 
 pub fn choose_latex(choice: Latex) { @latex = choice }
 
-pub fn dip() { @workbench.plunge() }
+pub fn dip() {
+  referee.rule_out_a_game()
+  @workbench.plunge()
+}
 
-pub fn toggle_soap(part: Part) { @workbench.toggle_soap(part) }
+pub fn toggle_soap(part: Part) {
+  referee.rule_out_a_game()
+  @workbench.toggle_soap(part)
+}
 
-pub fn hold_mold_at(height: F64) { @workbench.hold_at(height) }
+pub fn hold_mold_at(height: F64) {
+  referee.rule_out_a_game()
+  @workbench.hold_at(height)
+}
 
 pub fn let_go() {
-  @workbench.let_go()
-  keeper.handle(:let_go)
+  if referee.game is none { @workbench.let_go() }
+  handle(:let_go)
+}
+
+fn handle(move: Move) {
+  if referee.game is none { keeper.handle(move) }
+}
+
+pub fn set_band(finger: Finger, is_on: Bool) {
+  if referee.game is none { keeper.set_band(finger, is_on) }
 }
 
 pub fn peel() { keeper.peel(@workbench.mold) }
 
 // Starts pouring this way, or stops if it already is.
 pub fn toggle_pouring(pouring: Pouring) {
-  keeper.handle(:pour(if keeper.toy?.pouring == pouring { :stopped } else { pouring }))
+  handle(:pour(if keeper.toy?.pouring == pouring { :stopped } else { pouring }))
 }
 
-pub fn start_squeezing(part: Part) { keeper.handle(:squeeze(part, none)) }
+pub fn start_squeezing(part: Part) { handle(:squeeze(part, none)) }
 
-pub fn squeeze_for_a_while(part: Part) { keeper.handle(:squeeze(part, button_squeeze_seconds)) }
+pub fn squeeze_for_a_while(part: Part) { handle(:squeeze(part, button_squeeze_seconds)) }
 
-pub fn drag(part: Part, to: Vec) { keeper.handle(:drag(part, to)) }
+pub fn drag(part: Part, to: Vec) { handle(:drag(part, to)) }
 
-pub fn perform(stunt: Stunt) { keeper.handle(:perform(stunt)) }
+pub fn perform(stunt: Stunt) { handle(:perform(stunt)) }
 
-pub fn is_banded(finger: Finger) -> Bool { keeper.toy?.glove.finger(finger).is_banded else false }
+pub fn is_banded(finger: Finger) -> Bool { @toy?.glove.finger(finger).is_banded else false }
 
-pub fn toggle_cord() { keeper.handle(:toggle_cord) }
+pub fn toggle_cord() { handle(:toggle_cord) }
 
 pub fn start_over() {
+  referee.rule_out_a_game()
   @workbench = Bench()
   keeper.discard()
+  @commotion = Commotion()
+}
+
+pub fn start_game(typed: GameNumber?) {
+  claim keeper.toy?.glove == old keeper.toy?.glove and @workbench.mold == old @workbench.mold
+
+  handle(:pour(:stopped))
+  let_go()
+  referee.start(typed)
+  @commotion = Commotion()
+}
+
+pub fn leave_game() {
+  claim identical(keeper.toy, old keeper.toy) and identical(@workbench, old @workbench)
+
+  referee.stop()
   @commotion = Commotion()
 }

@@ -60,13 +60,13 @@ view PartButtons(part: mold.Part) {
 }
 
 pub view BandButton(finger: mold.Finger) {
-  claim before keeper.set_band(changed, _) { changed == finger }
+  claim before workshop.set_band(changed, _) { changed == finger }
 
   <button
     class="small band"
     aria-label="Band the {finger.label}"
     aria-pressed={workshop.is_banded(finger)}
-    on.click={keeper.set_band(finger, not workshop.is_banded(finger))}
+    on.click={workshop.set_band(finger, not workshop.is_banded(finger))}
   >
     "Band"
   </button>

@@ -4,7 +4,6 @@ import ../paint/dangling
 import ../paint/dipping
 import ../paint/outbursts
 import ../paint/strokes { Pen }
-import ../state/keeper
 import ../state/pointer
 import ../state/workshop
 import ../world/plane { scene_height, scene_width }
@@ -39,7 +38,7 @@ fn fit(canvas: HTMLCanvasElement, pen: Pen) {
 }
 
 fn paint(pen: Pen, time: F64) {
-  match keeper.toy {
+  match workshop.toy {
     some(toy) => dangling.paint(pen, toy, workshop.latex, pointer.carried_band, time)
     none => dipping.paint(pen, workshop.workbench, workshop.latex, time)
   }
