@@ -173,6 +173,11 @@ h3 { font-size: 0.95rem }
 }
 
 .calls button:enabled { border-color: var(--primary) }
+.calls .called { border-color: var(--water); background: light-dark(#dff3fc, #123646) }
+.calls .answer { background: var(--sunny) }
+.calls .mark { font-weight: 700 }
 .calls strong { text-transform: capitalize }
 .calls span { display: block }
 .calls .sealed { color: light-dark(#b32424, #ff9088) }
+.panel .verdict { font-weight: 700; color: var(--primary-text) }
+#question { outline: none }

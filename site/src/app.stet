@@ -9,7 +9,7 @@ import ./state/workshop
 import ./views/dip_panel { CleanMoldButton, DipPanel }
 import ./views/fill_panel { FillPanel, KnotButton, NewGloveButton }
 import ./views/game_form { GameForm }
-import ./views/game_panel { BackButton, GamePanel, Scoreboard }
+import ./views/game_panel { BackButton, CallButton, GamePanel, NextButton, Scoreboard }
 import ./views/gauges { BandButton }
 import ./views/play_panel { PlayPanel, UntieButton }
 import ./views/scene { Scene }
@@ -23,8 +23,9 @@ import ./world/trial { Trial }
 // Everything else that can be done to a Toy is proved to leave both alone. Trial.new knots and
 // bands only the glove that it's making for a game.
 claim never uses Glove.set_band except [BandButton, pointer.press, pointer.release, Trial.new]
-claim never uses Glove.set_band except [keeper.set_band, Trial.new]
+claim never uses Glove.set_band except [keeper.set_band, referee.set_band, Trial.new]
 claim never uses keeper.set_band except [workshop.set_band]
+claim never uses referee.set_band except [workshop.set_band]
 claim never uses Glove.untie except [UntieButton]
 claim never uses Glove.untie except [keeper.untie]
 claim never uses Glove.knot except [KnotButton, keeper.take_ready_made, Trial.new]
@@ -37,7 +38,9 @@ claim never uses keeper.discard except [CleanMoldButton, NewGloveButton]
 claim never uses workshop.start_over except [CleanMoldButton, NewGloveButton]
 
 // The same goes for a game and its gloves.
-claim never uses Trial.new except [Game.new]
+claim never uses Trial.new except [Game.new, Game.next]
+claim never uses Game.next except [NextButton]
+claim never uses Game.call except [CallButton]
 claim never uses Game.new except [referee.start]
 claim never uses referee.start except [GameForm]
 claim never uses referee.stop except [BackButton]

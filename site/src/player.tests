@@ -1,5 +1,6 @@
 // What a player does on the page, for the page tests. Points are in the scene's millimeters.
 import test_tabs { BrowserTab, TestColor, css, open_tab, wait }
+import ./rules/mold { Finger }
 
 pub const canvas = css("canvas")
 
@@ -89,3 +90,22 @@ pub fn start_game(tab: BrowserTab, number: Str) {
 
 // The game's number, round and score.
 pub fn scoreboard(tab: BrowserTab) -> Text { tab.texts(css(".scoreboard p > *")).join(", ") }
+
+// Waits until the tongs have let go.
+pub fn call(tab: BrowserTab, finger: Finger) {
+  tab.click("Call the {finger.label}")
+  wait(3200ms)
+}
+
+pub fn first_with_no_band(tab: BrowserTab) -> Finger {
+  Finger.all.first_where(finger => tab.is_enabled("Call the {finger.label}")) else panic("no call")
+}
+
+pub fn skip_rounds(tab: BrowserTab, count: Int) {
+  for _ in 0..count {
+    call(tab, first_with_no_band(tab))
+    tab.click("Next glove")
+  }
+}
+
+pub fn verdict(tab: BrowserTab) -> Text { tab.texts(css(".verdict")).join("") }

@@ -38,16 +38,25 @@ pub live stage: Stage = match @toy {
 pub fn hand() -> Figure { @toy?.figure() else @workbench.figure() }
 
 pub fn advance(seconds: F64) {
-  if referee.game is none { advance_own(seconds) }
-}
+  // During a game, no time passes for the player's own mold and glove, and no trick is earned.
+  claim if old referee.game is not none {
+    identical(@workbench, old @workbench)
+      and identical(keeper.toy, old keeper.toy)
+      and @tricks_done == old @tricks_done
+  }
 
-fn advance_own(seconds: F64) {
-  proved require referee.game is none
+  if referee.game is not none {
+    referee.advance(seconds)
+  } else if keeper.toy is none {
+    @workbench.advance(seconds)
+  } else {
+    keeper.advance(seconds)
+  }
 
-  if keeper.toy is none { @workbench.advance(seconds) } else { keeper.advance(seconds) }
-  if keeper.toy is some(toy) {
-    for noise in @commotion.listen(toy, seconds) { sound.play(noise) }
-    for trick in Trick.all.filter(trick => trick.is_shown_by(toy)) { award(trick) }
+  shown = @toy else return
+  for noise in @commotion.listen(shown, seconds) { sound.play(noise) }
+  if referee.game is none {
+    for trick in Trick.all.filter(trick => trick.is_shown_by(shown)) { award(trick) }
   }
 }
 
@@ -80,11 +89,11 @@ pub fn let_go() {
 }
 
 fn handle(move: Move) {
-  if referee.game is none { keeper.handle(move) }
+  if referee.game is none { keeper.handle(move) } else { referee.handle(move) }
 }
 
 pub fn set_band(finger: Finger, is_on: Bool) {
-  if referee.game is none { keeper.set_band(finger, is_on) }
+  if referee.game is none { keeper.set_band(finger, is_on) } else { referee.set_band(finger, is_on) }
 }
 
 pub fn peel() { keeper.peel(@workbench.mold) }
@@ -119,6 +128,11 @@ pub fn start_game(typed: GameNumber?) {
   handle(:pour(:stopped))
   let_go()
   referee.start(typed)
+  @commotion = Commotion()
+}
+
+pub fn next_glove() {
+  referee.next()
   @commotion = Commotion()
 }
 

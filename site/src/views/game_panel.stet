@@ -2,8 +2,10 @@
 import ../rules/mold { Finger }
 import ../state/referee
 import ../state/workshop
+import ../world/forecast
 import ../world/game { Game }
 import ../world/puzzle { rounds }
+import ./play_panel { Playthings }
 
 pub view Scoreboard(game: Game) {
   <div class="scoreboard">
@@ -28,29 +30,67 @@ pub view BackButton() {
   </button>
 }
 
+fn verdict(call: Finger?, answer: Finger?) -> Text {
+  match (call, answer) {
+    (none, _) => "Call it with its button."
+    (some(called), none) => "You called the {called.label}. Here come the tongs…"
+    (some(called), some(first)) if called == first => "Right! The {first.label} ballooned."
+    (some(_), some(first)) => "Wrong. The {first.label} ballooned."
+  }
+}
+
 pub view GamePanel(game: Game) {
+  live answer = game.answers.get(game.round)
+
   <section class="stack tight">
-    <h2 id="question" tabindex="-1" autofocus>"Which finger will balloon?"</h2>
+    <hgroup>
+      <h2 id="question" tabindex="-1" autofocus={@answer is none}>"Which finger will balloon?"</h2>
+      <p role="status" class="verdict">{verdict(game.calls.get(game.round), @answer)}</p>
+    </hgroup>
     <div class="calls">
       for finger in Finger.all { <CallButton game={game} finger={finger}/> }
     </div>
+    if @answer is not none {
+      <div class="actions"><NextButton/></div>
+      <Playthings/>
+    }
   </section>
 }
 
 pub view CallButton(game: Game, finger: Finger) {
-  live coats = game.puzzle().coats[Int(finger)]
+  claim before referee.call(called) { called == finger }
+
+  live puzzle = game.puzzle()
+  live is_call = game.calls.get(game.round) == finger
+  live answer = game.answers.get(game.round)
 
   <button
     class="plain"
+    class.called={@is_call}
+    class.answer={@answer == finger}
     aria-label="Call the {finger.label}"
     aria-describedby="facts-{finger.name}"
     disabled={not game.can_call(finger)}
+    on.click={
+      referee.call(finger)
+      Window.focus("question")
+    }
   >
     <strong>{finger.name}</strong>
     <span id="facts-{finger.name}">
-      <span>{@coats.with_noun("coat", "coats")}</span>
+      <span>{@puzzle.coats[Int(finger)].with_noun("coat", "coats")}</span>
       <span>"{finger.width} mm"</span>
-      if game.puzzle().band == finger { <span class="sealed">"banded"</span> }
+      if @puzzle.band == finger {
+        <span class="sealed">"sealed"</span>
+      } else if @answer is not none {
+        <span>{forecast.figure(game.trial.toy.glove, finger)}</span>
+      }
+      if @is_call { <span class="mark">"your call"</span> }
+      if @answer == finger { <span class="mark">"answer"</span> }
     </span>
   </button>
+}
+
+pub view NextButton() {
+  <button class="primary" autofocus on.click={workshop.next_glove()}>"Next glove"</button>
 }

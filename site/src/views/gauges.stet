@@ -3,12 +3,19 @@ import fields
 import extra/data_table
 import ../rules/glove { Glove }
 import ../rules/mold
-import ../state/keeper
 import ../state/workshop
 import ../world/forecast
 
 pub data Gauge { number: Int, name: Text, strength: Text, water: Int, percent: Int }
 pub Gauge is fields.Fields
+
+fn strength_of(glove: Glove, part: mold.Part) -> Text {
+  match part {
+    :palm => "never"
+    :finger(finger) if glove.finger(finger).is_banded => "sealed"
+    :finger(finger) => forecast.figure(glove, finger)
+  }
+}
 
 fn gauges_of(glove: Glove) -> List<Gauge> {
   mold.parts.map(part => {
@@ -16,7 +23,7 @@ fn gauges_of(glove: Glove) -> List<Gauge> {
     Gauge {
       number: part.number(),
       name: part.label().cut(' ').0,
-      strength: forecast.figure(glove, part),
+      strength: strength_of(glove, part),
       water: chamber.water,
       percent: 100 * chamber.water / max(glove.water(), 1),
     }
@@ -24,7 +31,7 @@ fn gauges_of(glove: Glove) -> List<Gauge> {
 }
 
 pub view Gauges() {
-  live rows = keeper.toy.map(toy => gauges_of(toy.glove)) else []
+  live rows = workshop.toy.map(toy => gauges_of(toy.glove)) else []
   live columns = [
     data_table.column("name", "Part", sortable: false, cell_class: "name"),
     data_table.column("strength", "Gives at", sortable: false, cell_class: "strength"),

@@ -2,7 +2,6 @@
 // up, so each finger's letter runs straight below its dot, in a lane of its own.
 import ../rules/mold { Finger }
 import ../rules/rubber
-import ../state/keeper
 import ../state/workshop
 
 const fullest = 21_000
@@ -19,7 +18,7 @@ fn y_of(fullness: Int) -> F64 {
 
 fn lane_of(finger: Finger) -> Int { 95 + 18 * Int(finger) }
 
-fn fullness_of(finger: Finger) -> Int { keeper.toy?.glove.finger(finger).fullness() else 0 }
+fn fullness_of(finger: Finger) -> Int { workshop.toy?.glove.finger(finger).fullness() else 0 }
 
 fn curve() -> Text {
   var points = List<Text>()

@@ -19,9 +19,6 @@ fn news(balloons: [Finger], has_enough: Bool) -> Text {
 
 pub view PlayPanel() {
   live drops = keeper.toy?.glove.water() else 0
-  live has_enough = keeper.toy?.glove.has_enough_water() else false
-  live balloons = keeper.toy?.glove.balloons() else []
-  live is_hung = keeper.toy?.is_hung else true
 
   <section class="stack tight">
     <hgroup>
@@ -30,25 +27,34 @@ pub view PlayPanel() {
         "Press and hold any part to squeeze it. Drag it to swing it about. Drag a band onto a finger to seal it, and tap the band to take it off."
       </p>
     </hgroup>
-    <div class="actions">
-      <button class="primary" on.click={workshop.squeeze_for_a_while(:palm)}>
-        <Icon name={icons.grab}/>"Squeeze"
-      </button>
-      <button on.click={workshop.perform(:wave)}>"Wave"</button>
-      <button on.click={workshop.perform(:slap)}>"Slap"</button>
-      <button on.click={workshop.toggle_cord()}>
-        if @is_hung { "Drop" } else { "Hang up" }
-      </button>
-    </div>
-    <p role="status" class="news">{news(@balloons, @has_enough)}</p>
-    <HumpChart/>
-    <Gauges/>
+    <Playthings/>
     <TrickList/>
     <div class="row">
       <UntieButton/>
       <NewGloveButton/>
     </div>
   </section>
+}
+
+// The buttons and figures for the glove in the scene, which may be a game's.
+pub view Playthings() {
+  live has_enough = workshop.toy?.glove.has_enough_water() else false
+  live balloons = workshop.toy?.glove.balloons() else []
+  live is_hung = workshop.toy?.is_hung else true
+
+  <div class="actions">
+    <button class="primary" on.click={workshop.squeeze_for_a_while(:palm)}>
+      <Icon name={icons.grab}/>"Squeeze"
+    </button>
+    <button on.click={workshop.perform(:wave)}>"Wave"</button>
+    <button on.click={workshop.perform(:slap)}>"Slap"</button>
+    <button on.click={workshop.toggle_cord()}>
+      if @is_hung { "Drop" } else { "Hang up" }
+    </button>
+  </div>
+  <p role="status" class="news">{news(@balloons, @has_enough)}</p>
+  <HumpChart/>
+  <Gauges/>
 }
 
 pub view UntieButton() {

@@ -2,7 +2,7 @@
 // is in, so a squeeze or a swing doesn't change it.
 import ../rules/chamber { brim }
 import ../rules/glove { Glove }
-import ../rules/mold { Finger, Part }
+import ../rules/mold { Finger }
 
 // With more drops than this the palm stretches, and the fingers hang lower.
 const taut = 9000
@@ -24,11 +24,7 @@ pub fn gives_at(glove: Glove, finger: Finger) -> Int {
   glove.finger(finger).strength() - head
 }
 
-// What a part shows under "Gives at".
-pub fn figure(glove: Glove, part: Part) -> Text {
-  match part {
-    :palm => "never"
-    :finger(finger) if glove.finger(finger).is_banded => "sealed"
-    :finger(finger) => "{(F64(gives_at(glove, finger)) / 1000.0).to_fixed(1)} kPa"
-  }
+// The same, as it's shown.
+pub fn figure(glove: Glove, finger: Finger) -> Text {
+  "{(F64(gives_at(glove, finger)) / 1000.0).to_fixed(1)} kPa"
 }

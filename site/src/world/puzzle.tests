@@ -44,7 +44,7 @@ test "the dealer goes by the figures as they're shown" {
   puzzle = Puzzle { coats: [each(1..=5); 5] }
   for finger in Finger.all {
     expect puzzle.figure(finger) == shown_for(puzzle, finger)
-    expect forecast.figure(puzzle.filled(), :finger(finger))
+    expect forecast.figure(puzzle.filled(), finger)
       == "{puzzle.figure(finger) / 10}.{puzzle.figure(finger) % 10} kPa"
   }
 }
