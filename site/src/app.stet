@@ -40,7 +40,7 @@ claim never uses workshop.start_over except [CleanMoldButton, NewGloveButton]
 // The same goes for a game and its gloves.
 claim never uses Trial.new except [Game.new, Game.next]
 claim never uses Game.next except [NextButton]
-claim never uses Game.call except [CallButton]
+claim never uses Game.call except [CallButton, pointer.release]
 claim never uses Game.new except [referee.start]
 claim never uses referee.start except [GameForm]
 claim never uses referee.stop except [BackButton]

@@ -5,6 +5,8 @@ import ./player {
   start_game, verdict, with_even_glove,
 }
 import ./rules/mold { Finger }
+import ./world/puzzle { Puzzle }
+import ./world/trial { Trial }
 
 with test_tabs
 
@@ -85,6 +87,62 @@ test "a right call scores one point, once" {
   wait(4s)
   tab.double_click("Next glove")
   expect scoreboard(tab) == "Game 19, Round 2 of 10, Score 1"
+}
+
+fn tap(tab: BrowserTab, x: F64, y: F64) {
+  press_at(tab, x, y)
+  tab.pointer_up()
+}
+
+test "a banded finger can't be called, and the first tap on another stands" {
+  set_time_limit(240s)
+  tab = open_page()
+  start_game(tab, "1410")
+  skip_rounds(tab, 7)
+  points = score(tab)
+  expect facts(tab)[2] == "3 coats, 22 mm, sealed" and tab.is_disabled("Call the middle finger")
+  wait(100ms)
+  band = color_at(tab, 274.0, 299.0)
+  expect band.r > 2 * band.g and band.r > 2 * band.b
+  tap(tab, 274.0, 299.0)
+  tap(tab, 273.0, 345.0)
+
+  // Nor does a drag call a finger, or bring a band to it.
+  for start in [(228.0, 335.0), (64.0, 92.0)] {
+    press_at(tab, start.0, start.1)
+    move_to(tab, 195.0, 270.0)
+    tab.pointer_up()
+  }
+
+  expect verdict(tab) == "Tap a finger, or press its button."
+  tap(tab, 195.0, 270.0)
+  tap(tab, 228.0, 335.0)
+  wait(3200ms)
+  expect verdict(tab) == "Right! The thumb ballooned." and score(tab) == points + 1
+  expect figures(tab) == "never, 3.7 kPa, 3.9 kPa, sealed, 4.0 kPa, 4.8 kPa"
+  dealt = Trial(Puzzle { coats: [3, 3, 3, 3, 3], band: :middle })
+  expect shares(tab)[3] == dealt.toy.glove.finger(:middle).water
+}
+
+const fingertips = [(195.0, 270.0), (228.0, 335.0), (273.0, 350.0), (315.0, 345.0), (350.0, 315.0)]
+
+test "the fingers have labels, a tap calls any of them, and afterward a press squeezes" {
+  set_time_limit(120s)
+  tab = open_page()
+  for i, finger in Finger.all {
+    if i > 0 { tab.click("Back to my glove") }
+    start_game(tab, "19")
+    wait(100ms)
+    expect color_at(tab, 247.0, 389.0).g < 60
+    tap(tab, fingertips[i].0, fingertips[i].1)
+    expect verdict(tab) == "You called the {finger.label}. Here come the tongs…"
+  }
+
+  wait(4s)
+  before = shares(tab)[0]
+  press_at(tab, 280.0, 215.0)
+  wait(2s)
+  expect shares(tab)[0] < before - 500
 }
 
 test "a ballooned and banded glove is as it was after three rounds and half a squeeze" {

@@ -17,6 +17,8 @@ type Gesture =
   | carrying(part: Part, offset: Vec)
   | pressing_band(Finger?)
   | carrying_band
+  // A press that wanders off calls no finger.
+  | calling(Finger?)
 
 data Touch { id: Int, start: Vec, place: Vec, gesture: Gesture }
 
@@ -68,6 +70,11 @@ pub fn press(event: PointerEvent) {
 fn gesture_at(place: Vec) -> Gesture? {
   hand = workshop.hand()
   part = outline.part_at(hand, place)
+  if referee.game is some(game) and game.trial.answer() is none {
+    :finger(finger) = try part else return none
+    return if outline.band_at(hand, place) is none { :calling(finger) } else { none }
+  }
+
   match workshop.stage {
     :dipping => :pressing_mold(part)
     :filling => :pressing_faucet
@@ -97,6 +104,7 @@ fn as_drag(held: Touch) -> Gesture {
     :pressing_mold(_) => :moving_mold(workshop.workbench.height - held.start.y)
     :squeezing(part) => :carrying(part, workshop.hand().center(part) - held.start)
     :pressing_band(_) => :carrying_band
+    :calling(_) => :calling(none)
     else => held.gesture
   }
 }
@@ -111,6 +119,9 @@ pub fn release(event: PointerEvent) {
       and any outline.part_at(_, _) returned found { found == :finger(finger) }
   }
 
+  // It calls only the finger that was pressed.
+  claim before referee.call(finger) { old @touch?.gesture == :calling(finger) }
+
   held = @touch else return
   if held.id != event.id { return }
   target = outline.part_at(workshop.hand(), held.place)
@@ -118,6 +129,7 @@ pub fn release(event: PointerEvent) {
     :pressing_mold(some(part)) => workshop.toggle_soap(part)
     :pressing_faucet => workshop.toggle_pouring(:filling)
     :carrying_band if target is some(:finger(finger)) => workshop.set_band(finger, true)
+    :calling(some(finger)) => referee.call(finger)
     else => {}
   }
 

@@ -32,7 +32,7 @@ pub view BackButton() {
 
 fn verdict(call: Finger?, answer: Finger?) -> Text {
   match (call, answer) {
-    (none, _) => "Call it with its button."
+    (none, _) => "Tap a finger, or press its button."
     (some(called), none) => "You called the {called.label}. Here come the tongs…"
     (some(called), some(first)) if called == first => "Right! The {first.label} ballooned."
     (some(_), some(first)) => "Wrong. The {first.label} ballooned."
@@ -50,7 +50,11 @@ pub view GamePanel(game: Game) {
     <div class="calls">
       for finger in Finger.all { <CallButton game={game} finger={finger}/> }
     </div>
-    if @answer is not none {
+    if @answer is none {
+      <small class="muted">
+        "Thin, wide rubber gives way first, and a finger that hangs low has a head start."
+      </small>
+    } else {
       <div class="actions"><NextButton/></div>
       <Playthings/>
     }

@@ -2,9 +2,11 @@
 import browser
 import ../paint/dangling
 import ../paint/dipping
+import ../paint/labels
 import ../paint/outbursts
 import ../paint/strokes { Pen }
 import ../state/pointer
+import ../state/referee
 import ../state/workshop
 import ../world/plane { scene_height, scene_width }
 
@@ -41,6 +43,10 @@ fn paint(pen: Pen, time: F64) {
   match workshop.toy {
     some(toy) => dangling.paint(pen, toy, workshop.latex, pointer.carried_band, time)
     none => dipping.paint(pen, workshop.workbench, workshop.latex, time)
+  }
+
+  if referee.game is some(game) and game.trial.phase == :hanging {
+    labels.paint(pen, workshop.hand(), game.puzzle())
   }
 
   for outburst in workshop.commotion.outbursts { outbursts.paint(pen, outburst) }
