@@ -180,4 +180,4 @@ h3 { font-size: 0.95rem }
 .calls span { display: block }
 .calls .sealed { color: light-dark(#b32424, #ff9088) }
 .panel .verdict { font-weight: 700; color: var(--primary-text) }
-#question { outline: none }
+.panel h2 { outline: none }

@@ -74,7 +74,7 @@ view Page() {
     </div>
     <div class="panel" tabindex="-1">
       match workshop.stage {
-        _ if referee.game is some(game) => <GamePanel game={game}/>
+        _ if referee.game is some(game) => <GamePanel key={game.round} game={game}/>
         :dipping => <DipPanel/>
         :filling => <FillPanel/>
         :playing => <PlayPanel/>

@@ -6,6 +6,7 @@ import ../world/forecast
 import ../world/game { Game }
 import ../world/puzzle { rounds }
 import ./play_panel { Playthings }
+import ./summary { Summary }
 
 pub view Scoreboard(game: Game) {
   <div class="scoreboard">
@@ -40,11 +41,21 @@ fn verdict(call: Finger?, answer: Finger?) -> Text {
 }
 
 pub view GamePanel(game: Game) {
+  var is_summed_up = false
+
+  if @is_summed_up {
+    <Summary game={game}/>
+  } else {
+    <Round game={game} on.finish={@is_summed_up = true}/>
+  }
+}
+
+view Round(game: Game, on.finish) {
   live answer = game.answers.get(game.round)
 
   <section class="stack tight">
     <hgroup>
-      <h2 id="question" tabindex="-1" autofocus={@answer is none}>"Which finger will balloon?"</h2>
+      <h2 id="question" tabindex="-1" autofocus>"Which finger will balloon?"</h2>
       <p role="status" class="verdict">{verdict(game.calls.get(game.round), @answer)}</p>
     </hgroup>
     <div class="calls">
@@ -55,7 +66,13 @@ pub view GamePanel(game: Game) {
         "Thin, wide rubber gives way first, and a finger that hangs low has a head start."
       </small>
     } else {
-      <div class="actions"><NextButton/></div>
+      <div class="actions">
+        if game.is_finished() {
+          <button class="primary" autofocus on.click={on.finish()}>"See the summary"</button>
+        } else {
+          <NextButton/>
+        }
+      </div>
       <Playthings/>
     }
   </section>
