@@ -152,6 +152,7 @@ h3 { font-size: 0.95rem }
 
 .game-form, .scoreboard { grid-column: span 2; display: flex; flex-wrap: wrap; align-items: center; gap: 0.25rem 0.5rem }
 .game-form input { width: 8rem }
+.game-form small { display: grid; line-height: 1.2 }
 .game-form p { flex-basis: 100%; margin: 0 }
 .scoreboard { justify-content: space-between }
 .scoreboard p { display: flex; gap: 0.7rem; margin: 0; font-variant-numeric: tabular-nums }

@@ -1,6 +1,7 @@
 import icons { Icon }
 import widgets/toasts
 import ./rules/glove { Glove }
+import ./state/best_score
 import ./state/keeper
 import ./state/pointer
 import ./state/referee
@@ -44,6 +45,10 @@ claim never uses Game.call except [CallButton, pointer.release]
 claim never uses Game.new except [referee.start]
 claim never uses referee.start except [GameForm]
 claim never uses referee.stop except [BackButton]
+
+// The best score is all that's saved, and only the game that was played can set it.
+claim never uses Storage.set except [best_score.record]
+claim never uses best_score.record except [referee.advance]
 
 view Page() {
   <main on.click={sound.prepare()}>

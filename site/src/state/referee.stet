@@ -6,6 +6,7 @@ import ../rules/mold { Finger }
 import ../world/game { Game }
 import ../world/puzzle { GameNumber, last_number }
 import ../world/toy { Move }
+import ./best_score
 
 pub var game: Game? = none
 
@@ -28,7 +29,11 @@ pub fn call(finger: Finger) {
 pub fn advance(seconds: F64) {
   claim identical(@game, old @game.map(game => advanced(game, seconds)))
 
-  if edit @game is some(game) { game.advance(seconds) }
+  if edit @game is some(game) {
+    was_finished = game.is_finished()
+    game.advance(seconds)
+    if game.is_finished() and not was_finished { best_score.record(game) }
+  }
 }
 
 pub fn handle(move: Move) {

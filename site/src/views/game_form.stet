@@ -1,4 +1,5 @@
 // The way into a game.
+import ../state/best_score
 import ../state/workshop
 import ../world/puzzle { GameNumber, last_number }
 
@@ -24,6 +25,13 @@ pub view GameForm(label: Str) {
       value={edit @typed}
     />
     <button id="start-game">{label}</button>
+    <small class="muted">
+      <span>"Blank draws one."</span>
+      <span class="best">
+        if best_score.points is some(points) { "Best score: {points}" } else { "No best score" }
+        if best_score.is_unsaved { " (not saved)" }
+      </span>
+    </small>
     if @is_refused {
       <p role="alert" class="danger">
         "Type a whole number from 1 to {last_number}, or leave it blank to have one drawn."
