@@ -1,0 +1,73 @@
+// The game in a window, and by the keyboard.
+import test_tabs { BrowserTab, css, wait }
+import ./player { canvas, is_in_view, open_page, scoreboard }
+import ./rules/mold { Finger }
+import ./world/puzzle { deal, ranked }
+
+with test_tabs
+
+fn tab_to(tab: BrowserTab, target: Str, key: Str = "tab") {
+  for _ in 0..20 {
+    if not tab.is_focused(target) { tab.press(key) }
+  }
+
+  expect tab.is_focused(target)
+}
+
+fn expect_in_view(tab: BrowserTab, width: Int, also: [Text]) {
+  calls = Finger.all.map(finger => "Call the {finger.label}")
+  expect is_in_view(tab, canvas, F64(width), 800.0)
+  for target in calls + also + [css("h1"), css(".scoreboard"), css(".verdict")] {
+    expect is_in_view(tab, target, F64(width), 800.0)
+    expect not tab.bounding_box(target).overlaps(tab.bounding_box(canvas))
+  }
+
+  expect not tab.overflows_horizontally(css("html"))
+}
+
+test "a keyboard plays a whole game, and no round needs scrolling in either window" {
+  set_time_limit(600s)
+  tab = open_page()
+  width = each(1280, 390)
+  tab.resize(width, 800)
+  tab_to(tab, "Game number")
+  tab.type("Game number", "8888")
+  tab.press("enter")
+  for round, puzzle in deal(8888) {
+    // An extra press of Enter calls nothing.
+    tab.press("enter")
+    expect_in_view(tab, width, [])
+    tab_to(tab, "Call the {ranked(puzzle)[0].label}")
+    tab.press("enter")
+    wait(3200ms)
+    next: Text = if round < 9 { "Next glove" } else { "See the summary" }
+    expect tab.is_focused(next)
+    expect_in_view(tab, width, [next])
+
+    // The table is further down, and going there mustn't leave the next round out of view.
+    if round == 0 {
+      tab_to(tab, "Band the little finger")
+      tab_to(tab, next, key: "shift+tab")
+    }
+
+    tab.press("enter")
+  }
+
+  expect scoreboard(tab) == "Game 8888, Round 10 of 10, Score 10"
+  expect not tab.overflows_horizontally(css("html"))
+  tab_to(tab, "Another game")
+  tab.press("enter")
+  expect_in_view(tab, width, [])
+  tab_to(tab, "Back to my glove", key: "shift+tab")
+  tab.press("enter")
+  expect tab.is_focused("Which finger?")
+}
+
+test "a game survives being played at random" {
+  set_time_limit(240s)
+  tab = open_page()
+  player.start_game(tab, "")
+  player.call(tab, :thumb)
+  tab.set_frame_rate(2)
+  tab.run_random_steps(40)
+}
