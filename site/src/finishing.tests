@@ -46,6 +46,7 @@ test "a number gives the same gloves and answers after a reload, whatever is cal
 
   expect column(tab, "answer").map(label => named(label)) == answers
   expect tab.is_visible("You scored 10 of 10") and best(tab) == "No best score"
+  expect tab.is_visible("A typed number doesn't count toward your best score.")
   expect tab.stored(:local, "best-score") is none
 
   tab.type("Game number", "42")

@@ -30,8 +30,16 @@ pub view Summary(game: Game) {
     <hgroup>
       <h2 tabindex="-1" autofocus>"You scored {game.score()} of {rounds}"</h2>
       <p>"Give a friend the number {game.number}, and they'll get the same ten gloves."</p>
+      if not game.is_drawn {
+        <p>"A typed number doesn't count toward your best score."</p>
+      }
     </hgroup>
     <GameForm label="Another game"/>
-    <data_table.Table table={@table} label="Your calls and the answers" cards={false} class="gauges"/>
+    <data_table.Table
+      table={@table}
+      label="Your calls and the answers"
+      cards={false}
+      class="gauges"
+    />
   </section>
 }
