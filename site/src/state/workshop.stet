@@ -38,30 +38,32 @@ pub live stage: Stage = match @toy {
 pub fn hand() -> Figure { @toy?.figure() else @workbench.figure() }
 
 pub fn advance(seconds: F64) {
-  // During a game, no time passes for the player's own mold and glove, and no trick is earned.
+  pass_time(seconds)
+  shown = @toy else return
+  for noise in @commotion.listen(shown, seconds) { sound.play(noise) }
+  for trick in Trick.all.filter(trick => trick.is_shown_by(shown)) { award(trick) }
+}
+
+fn pass_time(seconds: F64) {
   claim if old referee.game is not none {
-    identical(@workbench, old @workbench)
-      and identical(keeper.toy, old keeper.toy)
-      and @tricks_done == old @tricks_done
+    identical(@workbench, old @workbench) and identical(keeper.toy, old keeper.toy)
   }
 
   if referee.game is not none {
     referee.advance(seconds)
+    prove identical(@workbench, old @workbench)
+    prove identical(keeper.toy, old keeper.toy)
   } else if keeper.toy is none {
     @workbench.advance(seconds)
   } else {
     keeper.advance(seconds)
   }
-
-  shown = @toy else return
-  for noise in @commotion.listen(shown, seconds) { sound.play(noise) }
-  if referee.game is none {
-    for trick in Trick.all.filter(trick => trick.is_shown_by(shown)) { award(trick) }
-  }
 }
 
 fn award(trick: Trick) {
-  if @tricks_done.has(trick) { return }
+  claim if old referee.game is not none { @tricks_done == old @tricks_done }
+
+  if referee.game is not none or @tricks_done.has(trick) { return }
   @tricks_done.push(trick)
   toasts.show("Trick done: {trick.label}", kind: :success, duration: 3s)
 }
@@ -69,21 +71,29 @@ fn award(trick: Trick) {
 pub fn choose_latex(choice: Latex) { @latex = choice }
 
 pub fn dip() {
+  claim referee.game is none
+
   referee.rule_out_a_game()
   @workbench.plunge()
 }
 
 pub fn toggle_soap(part: Part) {
+  claim referee.game is none
+
   referee.rule_out_a_game()
   @workbench.toggle_soap(part)
 }
 
 pub fn hold_mold_at(height: F64) {
+  claim referee.game is none
+
   referee.rule_out_a_game()
   @workbench.hold_at(height)
 }
 
 pub fn let_go() {
+  claim if old referee.game is not none { identical(@workbench, old @workbench) }
+
   if referee.game is none { @workbench.let_go() }
   handle(:let_go)
 }
@@ -93,7 +103,11 @@ fn handle(move: Move) {
 }
 
 pub fn set_band(finger: Finger, is_on: Bool) {
-  if referee.game is none { keeper.set_band(finger, is_on) } else { referee.set_band(finger, is_on) }
+  if referee.game is none {
+    keeper.set_band(finger, is_on)
+  } else {
+    referee.set_band(finger, is_on)
+  }
 }
 
 pub fn peel() { keeper.peel(@workbench.mold) }
@@ -116,6 +130,8 @@ pub fn is_banded(finger: Finger) -> Bool { @toy?.glove.finger(finger).is_banded 
 pub fn toggle_cord() { handle(:toggle_cord) }
 
 pub fn start_over() {
+  claim referee.game is none
+
   referee.rule_out_a_game()
   @workbench = Bench()
   keeper.discard()
@@ -126,8 +142,13 @@ pub fn start_game(typed: GameNumber?) {
   claim keeper.toy?.glove == old keeper.toy?.glove and @workbench.mold == old @workbench.mold
 
   handle(:pour(:stopped))
+  prove @workbench.mold == old @workbench.mold
+  prove keeper.toy?.glove == old keeper.toy?.glove
   let_go()
+  prove @workbench.mold == old @workbench.mold
+  prove keeper.toy?.glove == old keeper.toy?.glove
   referee.start(typed)
+  prove @workbench.mold == old @workbench.mold
   @commotion = Commotion()
 }
 

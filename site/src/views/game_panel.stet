@@ -31,8 +31,8 @@ pub view BackButton() {
   </button>
 }
 
-fn verdict(call: Finger?, answer: Finger?) -> Text {
-  match (call, answer) {
+fn verdict(choice: Finger?, answer: Finger?) -> Text {
+  match (choice, answer) {
     (none, _) => "Tap a finger, or press its button."
     (some(called), none) => "You called the {called.label}. Here come the tongs…"
     (some(called), some(first)) if called == first => "Right! The {first.label} ballooned."
@@ -78,9 +78,16 @@ view Round(game: Game, on.finish) {
   </section>
 }
 
-pub view CallButton(game: Game, finger: Finger) {
+fn call(finger: Finger) {
   claim before referee.call(called) { called == finger }
 
+  referee.call(finger)
+
+  // The button is about to be disabled, and would lose the focus.
+  Window.focus("question")
+}
+
+pub view CallButton(game: Game, finger: Finger) {
   live puzzle = game.puzzle()
   live is_call = game.calls.get(game.round) == finger
   live answer = game.answers.get(game.round)
@@ -92,10 +99,7 @@ pub view CallButton(game: Game, finger: Finger) {
     aria-label="Call the {finger.label}"
     aria-describedby="facts-{finger.name}"
     disabled={not game.can_call(finger)}
-    on.click={
-      referee.call(finger)
-      Window.focus("question")
-    }
+    on.click={call(finger)}
   >
     <strong>{finger.name}</strong>
     <span id="facts-{finger.name}">

@@ -44,7 +44,12 @@ pub fn Trial.new(puzzle: Puzzle) -> Trial {
 
   var toy = Toy(puzzle.filled())
   toy.knot()
-  for _ in 0..settling_ticks { toy.advance(tick) }
+  for _ in 0..settling_ticks {
+    invariant toy.glove.fingers.all(finger => not finger.is_banded)
+
+    toy.advance(tick)
+  }
+
   if puzzle.band is some(finger) { toy.set_band(finger, true) }
   Trial { toy }
 }
@@ -101,6 +106,9 @@ fn Trial.step(edit self) {
     }
   }
 
+  // It only watches. The glove moves just as the player's own would.
+  claim identical(@toy, ticked(old @toy))
+
   @toy.advance(tick)
   match @phase {
     :squeezing(none) => @phase = :squeezing(@fullest_balloon())
@@ -111,4 +119,10 @@ fn Trial.step(edit self) {
 
 fn Trial.fullest_balloon(self) -> Finger? {
   @toy.glove.balloons().max_by(finger => @toy.glove.finger(finger).fullness())
+}
+
+// A claim can't call a method that edits, so this runs it on a copy.
+fn ticked(take toy: Toy) -> Toy {
+  toy.advance(tick)
+  toy
 }
