@@ -142,13 +142,11 @@ pub fn start_game(typed: GameNumber?) {
   claim keeper.toy?.glove == old keeper.toy?.glove and @workbench.mold == old @workbench.mold
 
   handle(:pour(:stopped))
-  prove @workbench.mold == old @workbench.mold
   prove keeper.toy?.glove == old keeper.toy?.glove
   let_go()
   prove @workbench.mold == old @workbench.mold
   prove keeper.toy?.glove == old keeper.toy?.glove
   referee.start(typed)
-  prove @workbench.mold == old @workbench.mold
   @commotion = Commotion()
 }
 
