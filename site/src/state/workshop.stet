@@ -103,6 +103,9 @@ fn handle(move: Move) {
 }
 
 pub fn set_band(finger: Finger, is_on: Bool) {
+  claim before keeper.set_band(changed, wanted) { changed == finger and wanted == is_on }
+  claim before referee.set_band(changed, wanted) { changed == finger and wanted == is_on }
+
   if referee.game is none {
     keeper.set_band(finger, is_on)
   } else {
