@@ -52,6 +52,25 @@ These are proved, for any numbers that don't overflow:
 - **A soaped part takes no coat,** and **the palm never balloons.**
 - **Moving the glove and its water through a frame never panics.**
 
+They hold for the game's gloves too. One of those comes knotted on 14,000 drops, with just the band
+that it was dealt, and is never untied. Only "Next glove", starting a game and leaving one replace
+it. These are proved of the game as well:
+
+- **The score is the number of rounds whose call was the answer.** A round takes one call, before
+  its squeeze and never for a banded finger, and gets one answer. Neither is ever changed.
+- **The answer is a finger that really ballooned,** in the first tick of the squeeze that had a
+  balloon. That there always is one is only tested.
+- **The game never steers the water.** Whichever finger you call, and whenever, the same squeeze
+  begins on the same glove, and each tick moves it as it would your own. Until that's over, nothing
+  that you do reaches it.
+- **A game never changes your own mold or glove.** Starting one moves no coat, drop, knot or band,
+  and no time passes for them until you go back. Their own buttons aren't drawn meanwhile, and that
+  none is used is checked on every call. The game earns no tricks.
+- **No two gloves in a game have the same coats.**
+- **Only a finished game with a drawn number changes your best score,** which is then at least that
+  game's, and no lower than it was. Nothing else saves anything. That it's exactly the best, and
+  reading it back, are only tested.
+
 The rules about the knot and the bands cover every handler and frame on the page, including any
 that's added later. They assume Stet's experimental model of pages. No proof says what's drawn, that
 a button does anything, or that the rest of the page, such as the painting and the sound, never
@@ -70,6 +89,11 @@ These are only tested:
   with 0.45 seconds to a second for each band, and someone quicker may need another try.
 - The gestures, the buttons, the tricks, and the figures and the chart in the panel. The drawing is
   checked at a few pixels. When a noise happens is tested, but not how it sounds.
+- How hard each round is, and how often each finger is the answer. One test deals all 9,999 games.
+  Another squeezes all 2,863 gloves that suit a round, and finds that each hangs still and balloons
+  the finger with the lowest figure.
+- That the game's squeeze is the Squeeze button's, what a round withholds and shows, the summary,
+  which game numbers are refused, the faucet turning off, and what fits in a window.
 
 ## Which finger goes first
 
@@ -148,7 +172,10 @@ throw it away, or put back an earlier copy.
 | In a new function of state/keeper.stet that other files call, and that has no claim | Only tests, and only if they reach it. They press the buttons, do each trick, and look for the glove |
 
 The keeper's claims are about the glove's rubber, water, knot and bands. Where it hangs and how it's
-held are only tested.
+held are only tested. The game and its glove are kept in the same way, by state/referee.stet.
+
+Each function that changes the player's glove or mold claims to do so only outside a game. A new one
+in state/keeper.stet or state/workshop.stet needs that claim too, or only tests would catch it.
 
 ## What it decides that the brief doesn't
 
@@ -165,6 +192,17 @@ held are only tested.
   held and no band is changed.
 - The palm swells by the same law, but 16,000 drops, which is the brim, are too few to balloon it.
 - The glove never bursts. You can untie it to add or spill water, and its bands stay on.
+- The game's number is typed beside its button, so one press starts it. Spaces around the number and
+  zeros before it are ignored, and a sign is refused.
+- A game's glove has three coats on its palm, and is the color that you chose for your own.
+- The verdict comes when the tongs let go, three seconds after the call. A press that moves off calls
+  no finger.
+- The five call buttons keep the round's figures and marks. The table below them follows any bands
+  that you change afterward.
+- A game is finished at its tenth verdict, where "See the summary" takes the place of "Next glove".
+- A best score that can't be saved shows until you reload, marked "not saved". One that can't be read
+  is taken for none, and is replaced by the next.
+- On a phone the hint comes below the panel, and takes scrolling to reach.
 
 ## The code
 
@@ -173,11 +211,12 @@ It's in site/src. The first two folders have no vars or views.
 | Folder | What's in it |
 |-|-|
 | rules | The rubber, the mold and the water, in whole numbers |
-| world | Shapes, springs and tongs, which move in 600 ticks a second |
+| world | Shapes, springs and tongs, which move in 600 ticks a second, and the game's rules |
 | paint | The drawing on the canvas |
-| state | The glove's keeper, the page's other vars, the pointer's gestures and the sound |
+| state | The glove's keeper, the game's referee, the page's other vars, the pointer's gestures and the sound |
 | views | The markup |
 
 The page uses Stet's look, icons, toasts and data table. It leaves out the tabs, since its three
 steps are passed through in order and can't be picked, and the shortcuts, since it has no keys of
-its own.
+its own. It has no dialog for the game's number, since the faucet would run on behind one. The best
+score isn't in a storage slot, which would also save a copy of one that it couldn't read.
