@@ -9,6 +9,7 @@ A toy on a 2D canvas. Make a rubber glove, fill it, squeeze its palm, and see wh
    the wall onto a finger, and tap the band to take it off. There are six tricks to try, and a duck.
 
 There are buttons for dipping, soaping, filling, squeezing and banding too, so a keyboard will do.
+"Even it out" takes the balloons down, so that you can try the same glove again.
 "Skip to a filled glove" goes straight to step 3. The next trick's hint shows in all three steps,
 and so does the button for "Which finger?", a guessing game of ten gloves. Only your best score in
 that game is saved when you reload.
@@ -130,16 +131,35 @@ A balloon that stays can be squeezed back. It can also drain if the glove is wav
 down or held up, and when two fingers balloon together, one may take the other's water. Only a band
 is sure to keep it.
 
+## Evening it out
+
+"Even it out" is beside Squeeze, Wave, Slap and Drop, and needs no scrolling in windows of 1,280 by
+800 and 390 by 800. It sends the water in the swollen fingers back to the palm. They shrink
+steadily, and the balloons are gone within three seconds. Once the glove hangs still, each finger is
+within 30 drops of what it held before the first squeeze, and Squeeze does what it did then.
+
+It ends any squeeze, wave or slap. Starting one of those, or taking hold of the glove, ends it in
+turn. A dropped glove stays on the counter, and tricks stay done. Pressing it twice, or with no
+balloon, does no harm.
+
+It never balloons a finger of a glove that hangs still. The glove keeps its coats and its drops, and
+a game keeps its calls, answers and score.
+
+A band still seals its finger, so a banded balloon stays, and the other fingers go without its
+water. Take the band off first to get the whole hand back.
+
 ## The game, "Which finger?"
 
 Type a game number from 1 to 9999, or leave it blank to have one drawn, and press "Which finger?".
-Anything else gets a message. A number gives everybody the same ten gloves, whatever they call.
+Anything else gets a message. A number gives everybody the same ten gloves, whatever they call. The
+page says that it's a guessing game, and that the number may be left out.
 
 In each round a knotted glove of 14,000 drops hangs still. You see each finger's coats and width,
 but no figures, chart or drops, and you can't handle it. Call a finger that has no band, by tapping
 it or by its button. The tongs squeeze the palm, the first finger to balloon is the answer, and a
 right call scores a point. Then the figures show, and until "Next glove" you may do anything to the
-glove but untie it. No call can be changed, and no round counts twice.
+glove but untie it. No call can be changed, and no round counts twice. "Right!" and "Wrong." each
+have their own color and mark.
 
 | Rounds | Bands | The lowest figure, as it's shown, is below the next by |
 |-|-|-|
