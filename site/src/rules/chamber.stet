@@ -7,6 +7,10 @@ const cubic_millimeters_a_drop = 64
 // A difference of this many pascals moves one drop in each tick.
 const drag = 60
 
+// Evening out moves this many drops in a tick. That's slow enough to watch, and would still take
+// all of a full glove's water out of one finger within three seconds.
+const evening_pace = 9
+
 // Any more than this runs over the cuff, so no one part can hold more either.
 pub const brim = 16_000
 
@@ -70,6 +74,16 @@ pub fn inflow(palm: Chamber, finger: Chamber, push: Push) -> Int {
 
   // Each finger may take a fifth of the palm at most, so that none goes short by being asked last.
   wanted.clamp(-finger.water, palm.water / 5)
+}
+
+// What a push on a finger becomes while the glove is evened out. A finger that's past the hump is
+// pressed just enough to drain at a steady pace, and from there its own rubber does the rest.
+pub fn evened(palm: Chamber, finger: Chamber, push: Push) -> Push {
+  // This is the push at which no water would move.
+  balance = finger.pressure() - palm.pressure()
+  most = evening_pace * drag
+  lead = if finger.fullness() > rubber.hump { -most } else { (push - balance).clamp(-most, most) }
+  (balance + lead).clamp(-hardest_push, hardest_push)
 }
 
 // Of two fingers that are equally full and equally pushed, the one that is thinner and wider fills

@@ -1,7 +1,15 @@
 import ./plane { vec }
 import ./puzzle { deal, ranked }
 
-type Action = call(Finger) | wait | wait_long | band(Finger) | squeeze(Finger) | swing | next
+type Action =
+  | call(Finger)
+  | wait
+  | wait_long
+  | band(Finger)
+  | squeeze(Finger)
+  | swing
+  | even_out
+  | next
 
 test "whatever a player does, the score counts first calls that named the lowest figure" (
   number: GameNumber,
@@ -25,6 +33,7 @@ test "whatever a player does, the score counts first calls that named the lowest
       :band(finger) => game.set_band(finger, not game.trial.toy.glove.finger(finger).is_banded)
       :squeeze(finger) => game.handle(:squeeze(:finger(finger), none))
       :swing => game.handle(:drag(:palm, vec(100, 100)))
+      :even_out => game.handle(:even_out)
       :next => {
         game.next()
         if is_judged and round < 9 {

@@ -27,16 +27,25 @@ pub type Pouring = stopped | filling | emptying
 
 pub const button_squeeze_seconds = 3.0
 
+// Evening out lasts this long even once the balloons are gone, while any swinging dies down.
+const evening_seconds = 3.0
+
 pub type Move =
   | pour(Pouring)
   | squeeze(part: Part, seconds: F64?)
   | drag(part: Part, to: Vec)
   | perform(Stunt)
+  | even_out
   | toggle_cord
   | let_go
 
 // What the player is doing to the glove. A squeeze that a button began ends by itself.
-type Hold = free | squeezing(grip: Grip, seconds: F64?) | dragging(Pull) | performing(Stunt)
+type Hold =
+  | free
+  | squeezing(grip: Grip, seconds: F64?)
+  | dragging(Pull)
+  | performing(Stunt)
+  | evening_out
 
 pub type Toy {
   pub readonly glove: Glove,
@@ -141,6 +150,8 @@ pub fn Toy.drag(edit self, part: Part, to: Vec) {
 
 pub fn Toy.perform(edit self, stunt: Stunt) { @take_hold(:performing(stunt)) }
 
+pub fn Toy.even_out(edit self) { @take_hold(:evening_out) }
+
 pub fn Toy.let_go(edit self) { @take_hold(:free) }
 
 pub fn Toy.handle(edit self, move: Move) {
@@ -149,6 +160,7 @@ pub fn Toy.handle(edit self, move: Move) {
     :squeeze(part, seconds) => @squeeze(part, seconds: seconds)
     :drag(part, to) => @drag(part, to)
     :perform(stunt) => @perform(stunt)
+    :even_out => @even_out()
     :toggle_cord => @toggle_cord()
     :let_go => @let_go()
   }
@@ -224,6 +236,7 @@ fn Toy.move_hands(edit self) {
   @seconds_held += tick
   if @hold is :squeezing(_, some(seconds)) and @seconds_held > seconds { @let_go() }
   if @hold is :performing(stunt) and @seconds_held > stunt.seconds { @let_go() }
+  if @hold is :evening_out and @seconds_held > evening_seconds { @let_go() }
   if edit @hold is :squeezing(grip, _) { grip.tighten(@glove.chamber(grip.part)) }
 }
 
@@ -238,8 +251,13 @@ fn Toy.trail_pinches(edit self) {
 
 // The pascals that drive water from the palm toward a finger.
 fn Toy.push_on(self, finger: Finger) -> Push {
-  push = @squeeze_on(:palm) - @squeeze_on(:finger(finger)) + @body.head(finger)
-  push.to_int_clamped(-hardest_push, hardest_push)
+  pascals = @squeeze_on(:palm) - @squeeze_on(:finger(finger)) + @body.head(finger)
+  push = pascals.to_int_clamped(-hardest_push, hardest_push)
+  if @hold is :evening_out {
+    chamber.evened(@glove.palm, @glove.finger(finger), push)
+  } else {
+    push
+  }
 }
 
 fn Toy.move_water(edit self) {

@@ -166,6 +166,7 @@ type Action =
   | band(Finger)
   | pour(Pouring)
   | stunt(Stunt)
+  | even_out
   | cord
   | let_go
 
@@ -182,6 +183,7 @@ test "rough play spills nothing, and leaves the glove whole and in the kitchen" 
       :band(finger) => toy.set_band(finger, not toy.glove.finger(finger).is_banded)
       :pour(pouring) => toy.pour(pouring)
       :stunt(stunt) => toy.perform(stunt)
+      :even_out => toy.even_out()
       :cord => toy.toggle_cord()
       :let_go => toy.let_go()
     }

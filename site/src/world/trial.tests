@@ -67,6 +67,7 @@ fn meddle(edit trial: Trial, finger: Finger) {
   trial.handle(:squeeze(:finger(finger), none))
   trial.handle(:drag(:palm, vec(100, 100)))
   trial.handle(:perform(:slap))
+  trial.handle(:even_out)
   trial.handle(:toggle_cord)
   trial.handle(:let_go)
 }
