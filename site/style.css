@@ -81,6 +81,10 @@ canvas:active { cursor: grabbing }
 .actions { display: flex; flex-wrap: wrap; gap: 0.5rem }
 .actions > button { flex: 1 1 auto; min-height: 2.6rem }
 
+/* These five have to share one row on a phone. */
+.moves { gap: 0.3rem }
+.moves > button { padding-inline: 0.3rem }
+
 .swatches button { width: 2rem; height: 2rem; border-radius: 50% }
 .swatches [aria-pressed=true] { box-shadow: 0 0 0 2px var(--background), 0 0 0 4px var(--primary) }
 

@@ -42,7 +42,7 @@ test "a keyboard plays a whole game, and no round needs scrolling in either wind
     wait(3200ms)
     next: Text = if round < 9 { "Next glove" } else { "See the summary" }
     expect tab.is_focused(next)
-    expect_in_view(tab, width, [next])
+    expect_in_view(tab, width, [next, "Even it out", css(".news")])
 
     // The table is further down, and going there mustn't leave the next round out of view.
     if round == 0 {

@@ -89,6 +89,25 @@ test "a right call scores one point, once" {
   expect scoreboard(tab) == "Game 19, Round 2 of 10, Score 1"
 }
 
+test "a game's glove can be evened out only after the verdict, which stands" {
+  set_time_limit(120s)
+  tab = open_page()
+  start_game(tab, "7313")
+  expect not tab.is_visible("Even it out")
+  tab.click("Call the thumb")
+  wait(2800ms)
+  expect not tab.is_visible("Even it out")
+  wait(400ms)
+  judged = facts(tab)
+  expect news(tab) == "Look at the ring finger go!"
+  tab.click("Even it out")
+  wait(3s)
+  expect news(tab) == "No finger has ballooned." and shares(tab).sum() == 14_000
+  expect verdict(tab) == "Wrong. The ring finger ballooned." and facts(tab) == judged
+  expect judged[0].ends_with("kPa, your call") and judged[3].ends_with("kPa, answer")
+  expect scoreboard(tab) == "Game 7313, Round 1 of 10, Score 0"
+}
+
 fn tap(tab: BrowserTab, x: F64, y: F64) {
   press_at(tab, x, y)
   tab.pointer_up()

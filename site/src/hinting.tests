@@ -1,16 +1,9 @@
 // The next trick's hint, as a player reads it.
 import test_tabs { BrowserTab, css, wait }
-import ./player { canvas, dip, is_in_view, open_page, peel }
+import ./player { canvas, dip, fill_to_the_brim, is_in_view, open_page, peel }
 import ./world/tricks { Trick }
 
 with test_tabs
-
-fn fill_to_the_brim(tab: BrowserTab) {
-  tab.click("Run the faucet")
-  wait(6s)
-  tab.click("Knot the wrist")
-  wait(1s)
-}
 
 // The little finger balloons first and is banded, and then another joins it.
 fn do_five_tricks(tab: BrowserTab) {

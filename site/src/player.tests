@@ -43,6 +43,13 @@ pub fn fill_for(tab: BrowserTab, time: Duration) {
   tab.click("Stop the faucet")
 }
 
+pub fn fill_to_the_brim(tab: BrowserTab) {
+  tab.click("Run the faucet")
+  wait(6s)
+  tab.click("Knot the wrist")
+  wait(1s)
+}
+
 pub fn is_watery(color: TestColor) -> Bool { color.b > color.r and color.b > 190 }
 
 // A knotted glove with 12,000 drops, which has one coat on this finger and three everywhere else.

@@ -128,6 +128,8 @@ pub fn drag(part: Part, to: Vec) { handle(:drag(part, to)) }
 
 pub fn perform(stunt: Stunt) { handle(:perform(stunt)) }
 
+pub fn even_out() { handle(:even_out) }
+
 pub fn is_banded(finger: Finger) -> Bool { @toy?.glove.finger(finger).is_banded else false }
 
 pub fn toggle_cord() { handle(:toggle_cord) }

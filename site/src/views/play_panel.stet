@@ -42,7 +42,7 @@ pub view Playthings() {
   live balloons = workshop.toy?.glove.balloons() else []
   live is_hung = workshop.toy?.is_hung else true
 
-  <div class="actions">
+  <div class="actions moves">
     <button class="primary" on.click={workshop.squeeze_for_a_while(:palm)}>
       <Icon name={icons.grab}/>"Squeeze"
     </button>
@@ -51,6 +51,7 @@ pub view Playthings() {
     <button on.click={workshop.toggle_cord()}>
       if @is_hung { "Drop" } else { "Hang up" }
     </button>
+    <button on.click={workshop.even_out()}>"Even it out"</button>
   </div>
   <p role="status" class="news">{news(@balloons, @has_enough)}</p>
   <HumpChart/>
