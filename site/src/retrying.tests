@@ -1,6 +1,8 @@
 // The "Even it out" button, as a player uses it.
 import test_tabs { BrowserTab, css, wait }
-import ./player { color_at, dip, fill_to_the_brim, is_watery, news, open_page, peel, shares }
+import ./player {
+  color_at, dip, fill_to_the_brim, is_watery, move_to, news, open_page, peel, press_at, shares,
+}
 
 with test_tabs
 
@@ -96,6 +98,31 @@ test "a squeeze takes over from it" {
   wait(200ms)
   squeeze(tab)
   expect news(tab) == ring_balloon
+}
+
+test "taking hold of the glove takes over from it" {
+  set_time_limit(120s)
+  tab = with_thin_ring()
+  squeeze(tab)
+  tab.click("Even it out")
+  wait(200ms)
+  press_at(tab, 280.0, 190.0)
+  move_to(tab, 200.0, 190.0)
+  wait(3s)
+  expect news(tab) == ring_balloon and is_watery(color_at(tab, 200.0, 190.0))
+}
+
+test "a pointer that was already down doesn't interrupt it, by lifting or by slipping" {
+  set_time_limit(120s)
+  tab = with_thin_ring()
+  press_at(tab, 280.0, 215.0)
+  wait(2500ms)
+  expect news(tab) == ring_balloon
+  tab.press_in("Even it out", "enter")
+  wait(200ms)
+  if each(false, true) { tab.pointer_up() } else { move_to(tab, 280.0, 240.0) }
+  wait(2800ms)
+  expect news(tab) == no_balloon
 }
 
 test "a dropped glove is evened out where it lies" {

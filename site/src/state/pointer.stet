@@ -142,6 +142,11 @@ pub fn interrupt(event: PointerEvent) {
   if @touch?.id == event.id { cancel() }
 }
 
+// Takes the glove from a pointer that's still down, so that moving or lifting it does nothing more.
+pub fn give_up_the_glove() {
+  if @touch?.gesture is some(:squeezing(_) | :carrying(_, _)) { cancel() }
+}
+
 fn cancel() {
   held = @touch else return
   @touch = none

@@ -1,6 +1,7 @@
 import icons { Icon }
 import ../rules/mold { Finger }
 import ../state/keeper
+import ../state/pointer
 import ../state/workshop
 import ./fill_panel { NewGloveButton }
 import ./gauges { Gauges }
@@ -36,6 +37,11 @@ pub view PlayPanel() {
   </section>
 }
 
+fn even_out() {
+  pointer.give_up_the_glove()
+  workshop.even_out()
+}
+
 // The buttons and figures for the glove in the scene, which may be a game's.
 pub view Playthings() {
   live has_enough = workshop.toy?.glove.has_enough_water() else false
@@ -51,7 +57,7 @@ pub view Playthings() {
     <button on.click={workshop.toggle_cord()}>
       if @is_hung { "Drop" } else { "Hang up" }
     </button>
-    <button on.click={workshop.even_out()}>"Even it out"</button>
+    <button on.click={even_out()}>"Even it out"</button>
   </div>
   <p role="status" class="news">{news(@balloons, @has_enough)}</p>
   <HumpChart/>
