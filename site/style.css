@@ -61,7 +61,8 @@ canvas:active { cursor: grabbing }
   h1 { font-size: 1.3rem }
   .scene { display: contents }
   .scene canvas { position: sticky; top: 0; z-index: 5; width: min(100%, 60dvh); align-self: center }
-  .next-trick { order: 1; margin: 0 }
+  /* If the browser kept the hint in place as the panel grew, the buttons would go under the scene. */
+  .next-trick { order: 1; margin: 0; overflow-anchor: none }
 }
 
 .steps { grid-column: span 2; display: flex; gap: 0.4rem; margin: 0; padding: 0; list-style-position: inside }
