@@ -186,4 +186,6 @@ h3 { font-size: 0.95rem }
 .calls span { display: block }
 .calls .sealed { color: light-dark(#b32424, #ff9088) }
 .panel .verdict { font-weight: 700; color: var(--primary-text) }
+.panel .verdict.ruled { display: flex; align-items: center; gap: 0.3rem; padding-inline: 0.4rem; border-radius: 6px; color: white }
+.verdict svg { stroke-width: 3.5 }
 .panel h2 { outline: none }

@@ -63,6 +63,34 @@ test "a keyboard plays a whole game, and no round needs scrolling in either wind
   expect tab.is_focused("Which finger?")
 }
 
+const mark = css(".verdict path")
+
+fn color(tab: BrowserTab) -> Text? { tab.attribute(css(".verdict"), "style") }
+
+test "a wrong verdict is red and a right one green, each with its own mark, and both fit a phone" {
+  set_time_limit(120s)
+  tab = open_page()
+  tab.resize(390, 800)
+  player.start_game(tab, "7313")
+  tab.click("Call the thumb")
+  expect color(tab) == "background-color: transparent;" and tab.count(mark) == 0
+  wait(3200ms)
+  expect player.verdict(tab) == "Wrong. The ring finger ballooned."
+  cross = tab.attribute(mark, "d")
+  expect color(tab) == "background-color: rgb(201, 47, 47);" and tab.is_visible(mark)
+  expect_in_view(tab, 390, ["Next glove", "Even it out"])
+
+  tab.click("Back to my glove")
+  player.start_game(tab, "7313")
+  player.call(tab, :ring)
+  expect player.verdict(tab) == "Right! The ring finger ballooned."
+  expect color(tab) == "background-color: rgb(26, 127, 55);" and tab.is_visible(mark)
+  expect tab.attribute(mark, "d") != cross
+  expect_in_view(tab, 390, ["Next glove", "Even it out"])
+  tab.click("Next glove")
+  expect color(tab) == "background-color: transparent;" and tab.count(mark) == 0
+}
+
 test "a game survives being played at random" {
   set_time_limit(240s)
   tab = open_page()

@@ -1,4 +1,5 @@
 // A round of "Which finger?".
+import icons { Icon }
 import ../rules/mold { Finger }
 import ../state/referee
 import ../state/workshop
@@ -40,6 +41,25 @@ fn verdict(choice: Finger?, answer: Finger?) -> Text {
   }
 }
 
+table Ruling | color: Literal | mark: icons.Drawing {
+  right      | "#1a7f37"      | icons.check
+  wrong      | "#c92f2f"      | icons.x
+}
+
+view Verdict(choice: Finger?, answer: Finger?) {
+  live ruling = answer.map(first => if choice == first { Ruling.right } else { Ruling.wrong })
+
+  <p
+    role="status"
+    class="verdict"
+    class.ruled={@ruling is not none}
+    style.background-color={@ruling?.color else "transparent"}
+  >
+    if @ruling is some(ruling) { <Icon name={ruling.mark}/> }
+    {verdict(choice, answer)}
+  </p>
+}
+
 pub view GamePanel(game: Game) {
   var is_summed_up = false
 
@@ -56,7 +76,7 @@ view Round(game: Game, on.finish) {
   <section class="stack tight">
     <hgroup>
       <h2 id="question" tabindex="-1" autofocus>"Which finger will balloon?"</h2>
-      <p role="status" class="verdict">{verdict(game.calls.get(game.round), @answer)}</p>
+      <Verdict choice={game.calls.get(game.round)} answer={@answer}/>
     </hgroup>
     <div class="calls">
       for finger in Finger.all { <CallButton game={game} finger={finger}/> }
