@@ -20,12 +20,12 @@ main {
     "scene panel" 1fr
     / minmax(0, calc((100dvh - 5.5rem) * 1.12)) var(--panel-width);
   justify-content: center;
-  gap: 1rem 1.75rem;
+  gap: 0.5rem 1.75rem;
   max-width: none;
   padding: 1.25rem;
 }
 
-main > header { grid-area: header; display: grid; grid-template-columns: 1fr auto; align-items: center; gap: 0.6rem }
+main > header { grid-area: header; display: grid; grid-template-columns: 1fr auto; align-items: center; gap: 0.25rem 0.6rem }
 h1 { margin: 0; font-size: 1.6rem; font-weight: 800; color: var(--primary-text) }
 h2 { font-size: 1.15rem }
 .panel { grid-area: panel; min-width: 0; outline: none }
@@ -65,7 +65,7 @@ canvas:active { cursor: grabbing }
   .next-trick { order: 1; margin: 0; overflow-anchor: none }
 }
 
-.steps { grid-column: span 2; display: flex; gap: 0.4rem; margin: 0; padding: 0; list-style-position: inside }
+.steps { grid-column: span 2; display: flex; gap: 0.4rem; margin: 0.25rem 0 0; padding: 0; list-style-position: inside }
 
 .steps li {
   flex: 1;
@@ -157,8 +157,8 @@ h3 { font-size: 0.95rem }
 
 .game-form, .scoreboard { grid-column: span 2; display: flex; flex-wrap: wrap; align-items: center; gap: 0.25rem 0.5rem }
 .game-form input { width: 8rem }
-.game-form small { display: grid; line-height: 1.2 }
-.game-form p { flex-basis: 100%; margin: 0 }
+.game-form small { line-height: 1.1 }
+.game-form :is(p, .about) { flex-basis: 100%; margin: 0 }
 .scoreboard { justify-content: space-between }
 .scoreboard p { display: flex; gap: 0.7rem; margin: 0; font-variant-numeric: tabular-nums }
 

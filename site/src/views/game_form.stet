@@ -25,13 +25,11 @@ pub view GameForm(label: Str) {
       value={edit @typed}
     />
     <button id="start-game">{label}</button>
-    <small class="muted">
-      <span>"Blank draws one."</span>
-      <span class="best">
-        if best_score.points is some(points) { "Best score: {points}" } else { "No best score" }
-        if best_score.is_unsaved { " (not saved)" }
-      </span>
+    <small class="muted best">
+      if best_score.points is some(points) { "Best score: {points}" } else { "No best score" }
+      if best_score.is_unsaved { " (not saved)" }
     </small>
+    <small class="muted about">"It's a guessing game. You can leave the number out."</small>
     if @is_refused {
       <p role="alert" class="danger">
         "Type a whole number from 1 to {last_number}, or leave it blank to have one drawn."
