@@ -86,6 +86,17 @@ pub fn evened(palm: Chamber, finger: Chamber, push: Push) -> Push {
   (balance + lead).clamp(-hardest_push, hardest_push)
 }
 
+// However hard the push was, a finger that's evened out doesn't balloon, and a balloon shrinks.
+pub proof fn evening_only_shrinks_balloons(palm: Chamber, finger: Chamber, push: Push) {
+  require palm.pressure() <= 50_000
+
+  spec drops = inflow(palm, finger, evened(palm, finger, push))
+  claim if not finger.is_ballooned() { 2 * (finger.water + drops) < 7 * finger.room() }
+  claim if finger.is_ballooned() and not finger.is_banded {
+    drops <= -9 and if finger.pressure() <= 100_000 { drops == -9 }
+  }
+}
+
 // Of two fingers that are equally full and equally pushed, the one that is thinner and wider fills
 // at least as fast.
 pub proof fn the_weaker_finger_takes_more(

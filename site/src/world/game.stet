@@ -90,6 +90,7 @@ pub fn Game.advance(edit self, seconds: F64) {
 
 pub fn Game.handle(edit self, move: Move) {
   claim if old @trial.phase is not :done(_) { identical(self, old self) }
+  claim @calls == old @calls and @answers == old @answers
 
   @trial.handle(move)
 }

@@ -249,10 +249,14 @@ fn Toy.trail_pinches(edit self) {
   }
 }
 
+fn Toy.squeeze_and_weight(self, finger: Finger) -> Push {
+  push = @squeeze_on(:palm) - @squeeze_on(:finger(finger)) + @body.head(finger)
+  push.to_int_clamped(-hardest_push, hardest_push)
+}
+
 // The pascals that drive water from the palm toward a finger.
 fn Toy.push_on(self, finger: Finger) -> Push {
-  pascals = @squeeze_on(:palm) - @squeeze_on(:finger(finger)) + @body.head(finger)
-  push = pascals.to_int_clamped(-hardest_push, hardest_push)
+  push = @squeeze_and_weight(finger)
   if @hold is :evening_out {
     chamber.evened(@glove.palm, @glove.finger(finger), push)
   } else {
@@ -305,8 +309,12 @@ fn Toy.support(self) -> Vec {
 // A squeeze that bears on a finger, which is either on the palm or on the finger itself.
 spec data Squeeze { is_on_palm: Bool, effort: Effort, seconds_held: F64, ends_after: F64? }
 
-// All that the push on a finger may depend on. Its measurements would give away which it is.
-spec data Load { offset_from_palm: Vec, felt_gravity: Vec, squeeze: Squeeze? }
+// Evening out has to feel how swollen a finger is, and how hard it and the palm push back.
+spec data Evening { palm: Chamber, finger: Chamber, seconds_held: F64 }
+
+// All that the push on a finger may depend on. Its measurements would give away which it is, so
+// nothing but evening out gets them.
+spec data Load { offset_from_palm: Vec, felt_gravity: Vec, squeeze: Squeeze?, evening: Evening? }
 
 // All that a finger's water may depend on. Nothing here says which finger it is.
 spec data Situation {
@@ -339,7 +347,13 @@ spec fn Toy.load(self, finger: Finger) -> Load {
     offset_from_palm: @body.bulbs[Int(finger)].position - @body.palm.position,
     felt_gravity: @body.felt_gravity,
     squeeze: @squeeze_felt_by(finger),
+    evening: @evening_felt_by(finger),
   }
+}
+
+spec fn Toy.evening_felt_by(self, finger: Finger) -> Evening? {
+  if @hold is not :evening_out { return none }
+  Evening { palm: @glove.palm, finger: @glove.fingers[Int(finger)], seconds_held: @seconds_held }
 }
 
 spec fn Toy.squeeze_felt_by(self, finger: Finger) -> Squeeze? {
@@ -371,7 +385,8 @@ proof fn the_tongs_are_fair(one: Toy, here: Finger, other: Toy, there: Finger) {
   claim identical(after_hands(one).situation(here), after_hands(other).situation(there))
 }
 
-// Two fingers under the same load get the same push, whatever their rubber and their water.
+// Two fingers under the same load get the same push. Unless they're being evened out, that's so
+// whatever their rubber and their water.
 pub proof fn the_pushes_are_fair(one: Toy, here: Finger, other: Toy, there: Finger) {
   require identical(one.load(here), other.load(there))
   claim one.push_on(here) == other.push_on(there)
@@ -394,6 +409,24 @@ pub proof fn only_pressure_decides(toy: Toy, ahead: Finger, behind: Finger) {
     toy.glove.finger(behind),
     ready.push_on(behind),
   )
+}
+
+// However the glove is swinging, no finger balloons in a tick of evening out, and every balloon
+// with no band shrinks. It loses just 9 drops, so it neither stalls nor jumps.
+pub proof fn evening_out_only_shrinks_balloons(toy: Toy, finger: Finger) {
+  require toy.hold is :evening_out and stepped(toy).hold is :evening_out
+
+  spec before = toy.glove.finger(finger)
+  claim if not before.is_ballooned() { not stepped(toy).glove.finger(finger).is_ballooned() }
+  claim if before.is_ballooned() and not before.is_banded {
+    gain(toy, finger) <= -9 and if before.pressure() <= 100_000 { gain(toy, finger) == -9 }
+  }
+
+  spec ready = after_hands(after_faucet(toy))
+  prove ready.hold is :evening_out and ready.glove.finger(finger) == before
+  prove stepped(toy).glove.finger(finger).room() == before.room()
+  a_tick_follows_the_law(toy, finger)
+  chamber.evening_only_shrinks_balloons(ready.glove.palm, before, ready.squeeze_and_weight(finger))
 }
 
 proof fn a_tick_follows_the_law(toy: Toy, finger: Finger) {
