@@ -72,6 +72,26 @@ fn meddle(edit trial: Trial, finger: Finger) {
   trial.handle(:let_go)
 }
 
+test "any round's glove can be evened out, and then balloons the same finger again" (
+  number: GameNumber,
+  round: Round,
+) {
+  set_time_limit(120s)
+  dealt = Trial(deal(number)[round])
+  var trial = finished(dealt)
+  trial.handle(:even_out)
+  trial.advance(3.0)
+  expect trial.toy.glove.balloons() == []
+  trial.advance(7.0)
+  for finger in Finger.all {
+    expect (trial.toy.glove.finger(finger).water - dealt.toy.glove.finger(finger).water).abs() <= 30
+  }
+
+  trial.handle(:squeeze(:palm, 3.0))
+  trial.advance(3.0)
+  expect trial.toy.glove.balloons() == finished(dealt).toy.glove.balloons()
+}
+
 test "of two fingers that balloon in one frame, the answer is the one that went first" {
   trial = Trial(Puzzle { coats: [3, 3, 5, 5, 2] })
   var plain = copy trial.toy
