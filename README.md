@@ -37,9 +37,11 @@ These are proved, for any numbers that don't overflow:
   away, and nothing puts back an earlier copy. "Keeping the glove" says which edits that rules out.
 - **There's no favorite finger.** Of any two fingers with no bands, the one whose push is further
   ahead of its rubber gains at least as much in each tick, unless the other has run dry. The push
-  depends only on the tongs, the swing and where the fingertip is from the palm. The rubber's
-  pressure depends only on its thickness, width and stretch. How each finger swings to its position
-  is only tested. At peeling, every part's coats become thickness by the same formula.
+  depends only on the tongs, the swing and where the fingertip is from the palm. While the glove is
+  evened out, it also depends on the rubber and water of that finger and the palm, by one rule for
+  all five. The rubber's pressure depends only on its thickness, width and stretch. How each finger
+  swings to its position is only tested. At peeling, every part's coats become thickness by the same
+  formula.
 - **Water follows the pressure.** It never runs against it, and a harder push never moves less. With
   no band, it does run when the difference is 60 pascals, if the finger has a drop to give or the
   palm has five.
@@ -50,6 +52,10 @@ These are proved, for any numbers that don't overflow:
   a fifth of that, and only then rises again.
 - **A finger's "Gives at" figure stays steady** while the glove is knotted, however it's squeezed or
   swung. That the figure is right is only tested.
+- **No finger balloons while the glove is being evened out,** however it swings, and each balloon
+  with no band loses at least 9 drops in every tick. It's just 9, for any finger that pushes back
+  with 100 kPa or less. The glove keeps its rubber, its knot, its bands and its number of drops.
+  That evening out lasts three seconds, and that none balloons afterward, are only tested.
 - **A soaped part takes no coat,** and **the palm never balloons.**
 - **Moving the glove and its water through a frame never panics.**
 
@@ -58,7 +64,8 @@ that it was dealt, and is never untied. Only "Next glove", starting a game and l
 it. These are proved of the game as well:
 
 - **The score is the number of rounds whose call was the answer.** A round takes one call, before
-  its squeeze and never for a banded finger, and gets one answer. Neither is ever changed.
+  its squeeze and never for a banded finger, and gets one answer. Neither is ever changed, by
+  evening out or by anything else.
 - **The answer is a finger that really ballooned,** in the first tick of the squeeze that had a
   balloon. That there always is one is only tested.
 - **The game never steers the water.** Whichever finger you call, and whenever, the same squeeze
@@ -83,6 +90,8 @@ These are only tested:
   water.
 - That a squeeze really does balloon the weakest finger, at the others' expense, and all of the next
   two sections.
+- The rest of "Evening it out", on generated gloves, on the one that balloons most easily and on the
+  game's.
 - Which parts a dip coats, how thick a coat is, and that the ready-made glove favors no part.
 - The dangling, waving and slapping, and that rough play leaves the glove in one piece.
 - That each trick can be done by following its hint, on a glove with enough water, with half a
@@ -94,7 +103,8 @@ These are only tested:
   Another squeezes all 2,863 gloves that suit a round, and finds that each hangs still and balloons
   the finger with the lowest figure.
 - That the game's squeeze is the Squeeze button's, what a round withholds and shows, the summary,
-  which game numbers are refused, the faucet turning off, and what fits in a window.
+  the verdict's color and mark, which game numbers are refused, the faucet turning off, and what
+  fits in a window.
 
 ## Which finger goes first
 
@@ -127,9 +137,9 @@ A thick glove's balloon can drain with nobody touching it. With coats of 3, 4, 4
 palm, then from the thumb) and 12,000 drops, the thumb balloons and is back within 8 seconds. Nor is
 one left with five coats all over and 10,000 drops.
 
-A balloon that stays can be squeezed back. It can also drain if the glove is waved, slapped, laid
-down or held up, and when two fingers balloon together, one may take the other's water. Only a band
-is sure to keep it.
+A balloon that stays can be squeezed back or evened out. It can also drain if the glove is waved,
+slapped, laid down or held up, and when two fingers balloon together, one may take the other's
+water. Only a band is sure to keep it.
 
 ## Evening it out
 
@@ -147,6 +157,10 @@ a game keeps its calls, answers and score.
 
 A band still seals its finger, so a banded balloon stays, and the other fingers go without its
 water. Take the band off first to get the whole hand back.
+
+Two kinds of glove needn't come out the same. If the two lowest figures are within 0.1 kPa, the
+least sway can change which of those fingers balloon. And under about 2,700 drops, far too few for a
+balloon, the palm is dry, so a finger that you've squeezed flat has nothing to refill it.
 
 ## The game, "Which finger?"
 
@@ -206,6 +220,9 @@ in state/keeper.stet or state/workshop.stet needs that claim too, or only tests 
 - A part takes one coat from each dip, and a new dip begins only once the whole mold has left the
   latex.
 - A Squeeze button holds on for three seconds. Pressing it again makes the same squeeze last longer.
+- Evening out lasts three seconds, and draws no tongs. It drains each finger that's past the chart's
+  hump by 5,400 drops a second. It ends a drag too, and a pointer that was holding the glove has to
+  press again. Untying the glove or starting a game ends it, and Drop or a band doesn't.
 - Where fingers overlap, a press finds the one in front, and of two bands it finds the nearer. Only
   the first pointer that's down counts.
 - "Leave a balloon" takes a balloon with no band, and a second and a half in which the glove isn't
