@@ -23,6 +23,9 @@ It's written in Stet, whose pages are experimental, and has been tried only in C
 
 ## Its rules
 
+Water is counted in drops, and moves in ticks, 600 to a second. The push on a finger is what the
+tongs and the water's weight add to the palm's pressure.
+
 These are proved, for any numbers that don't overflow:
 
 - **A knotted glove holds a fixed whole number of drops.** Its parts always add up to the number
@@ -35,49 +38,54 @@ These are proved, for any numbers that don't overflow:
   finger. Finding what's under the pointer is only tested.
 - **Your glove stays until you start over.** Only "Clean the mold" and "Dip a new glove" throw one
   away, and nothing puts back an earlier copy. "Keeping the glove" says which edits that rules out.
-- **There's no favorite finger.** Of any two fingers with no bands, the one whose push is further
-  ahead of its rubber gains at least as much in each tick, unless the other has run dry. The push
-  depends only on the tongs, the swing and where the fingertip is from the palm. While the glove is
-  evened out, it also depends on the rubber and water of that finger and the palm, by one rule for
-  all five. The rubber's pressure depends only on its thickness, width and stretch. How each finger
-  swings to its position is only tested. At peeling, every part's coats become thickness by the same
-  formula.
-- **Water follows the pressure.** It never runs against it, and a harder push never moves less. With
-  no band, it does run when the difference is 60 pascals, if the finger has a drop to give or the
-  palm has five.
-- **Thin, wide rubber gives way first.** At the same stretch it never pushes back harder than thick,
-  narrow rubber, and under the same push it fills at least as fast. Each coat makes a finger harder
-  to balloon, and with the same coats a wider finger is easier.
+- **There's no favorite finger.** In each tick, of two fingers with no bands, the one whose push
+  beats its rubber's pressure by more gains at least as much water, unless the other has run dry.
+  All five go by the same rules:
+  - Coats become thickness by one formula.
+  - The rubber's pressure depends only on its thickness, width and stretch.
+  - The push depends only on the tongs, the swing and where the fingertip is from the palm. While
+    the glove is evened out, the rubber and water of that finger and the palm count too. How each
+    finger swings to its position is only tested.
+- **Water follows the pressure,** counting the push. It never runs against it, and a harder push
+  never sends less into a finger. With no band, it does run when the difference is 60 pascals or
+  more, if the finger has a drop to give or the palm has five.
+- **Thin, wide rubber is weaker.** At the same stretch it never pushes back harder than thick,
+  narrow rubber, and under the same push it fills at least as fast. Each coat makes a finger's
+  rubber stronger, and with the same coats a wider finger's is weaker. That doesn't prove which
+  finger balloons, since the water's weight counts too. On an evenly dipped glove the middle finger
+  goes before the wider thumb.
 - **Rubber gets easier to inflate once it bulges.** Its pressure rises to a hump, falls to less than
   a fifth of that, and only then rises again.
 - **A finger's "Gives at" figure stays steady** while the glove is knotted, however it's squeezed or
   swung. That the figure is right is only tested.
 - **No finger balloons while the glove is being evened out,** however it swings, and each balloon
-  with no band loses at least 9 drops in every tick. It's just 9, for any finger that pushes back
-  with 100 kPa or less. The glove keeps its rubber, its knot, its bands and its number of drops.
-  That evening out lasts three seconds, and that none balloons afterward, are only tested.
+  with no band shrinks steadily. It loses 9 drops in every tick, or more if its pressure is over 100
+  kPa. The glove keeps its rubber, its knot, its bands and its number of drops. That evening out
+  lasts three seconds, and that no finger balloons afterward, are only tested.
 - **A soaped part takes no coat,** and **the palm never balloons.**
 - **Moving the glove and its water through a frame never panics.**
 
-They hold for the game's gloves too. One of those comes knotted on 14,000 drops, with just the band
-that it was dealt, and is never untied. Only "Next glove", starting a game and leaving one replace
-it. These are proved of the game as well:
+They hold for the game's gloves too. Each of those comes knotted on 14,000 drops, and is never
+untied. Only "Next glove", starting a game and leaving one replace it. These are proved of the game
+as well:
 
 - **The score is the number of rounds whose call was the answer.** A round takes one call, before
   its squeeze and never for a banded finger, and gets one answer. Neither is ever changed, by
   evening out or by anything else.
-- **The answer is a finger that really ballooned,** in the first tick of the squeeze that had a
-  balloon. That there always is one is only tested.
-- **The game never steers the water.** Whichever finger you call, and whenever, the same squeeze
-  begins on the same glove, and each tick moves it as it would your own. Until that's over, nothing
-  that you do reaches it.
+- **Your call never steers the water.** Whichever finger you call, and whenever, the same squeeze
+  begins on the same glove. Until that's over, nothing that you do reaches it.
+- **Each tick of the squeeze is fair.** It moves the glove as it would your own. While there's no
+  answer, the first tick with a balloon makes a ballooned finger the answer. It's only tested that
+  the game picks no answer in any other way, does nothing to the glove between ticks, and always
+  gets an answer.
 - **A game never changes your own mold or glove.** Starting one moves no coat, drop, knot or band,
   and no time passes for them until you go back. Their own buttons aren't drawn meanwhile, and that
   none is used is checked on every call. The game earns no tricks.
-- **No two gloves in a game have the same coats.**
-- **Only a finished game with a drawn number changes your best score,** which is then at least that
-  game's, and no lower than it was. Nothing else saves anything. That it's exactly the best, and
-  reading it back, are only tested.
+- **The ten gloves that are dealt for a game all have different coats.** That each round then hangs
+  up the right one, with the coats and the band that it was dealt, is only tested.
+- **Only a finished game with a drawn number changes your best score,** and it never falls while the
+  page is open. Nothing else saves anything. That such a game does get counted, that the score is
+  exactly your best, and that it's saved and read back correctly, are only tested.
 
 The rules about the knot and the bands cover every handler and frame on the page, including any
 that's added later. They assume Stet's experimental model of pages. No proof says what's drawn, that
@@ -88,8 +96,8 @@ These are only tested:
 
 - How large the push on a finger is, and which way it goes, from the tongs and the weight of the
   water.
-- That a squeeze really does balloon the weakest finger, at the others' expense, and all of the next
-  two sections.
+- That a squeeze really does balloon the weakest finger, at the others' expense, and all of "Which
+  finger goes first" and "When a balloon stays".
 - The rest of "Evening it out", on generated gloves, on the one that balloons most easily and on the
   game's.
 - Which parts a dip coats, how thick a coat is, and that the ready-made glove favors no part.
