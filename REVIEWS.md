@@ -62,3 +62,70 @@ None of this found a bug.
 In the rules alone, a glove with a large balloon sometimes never comes quite to rest. With coats of 3,
 3, 3, 1, 3 and 3 at the brim, after Squeeze and Drop, part of it still moves by up to 2 mm a frame a
 minute later. I didn't look for that on the page, so it isn't counted.
+
+## 2027-01-09, a second review, of commit b5b519a
+
+This looked where the first didn't: other windows, a touch screen, long holds and long waits. The
+program hasn't changed since then, so the three bugs above weren't tried again. Coats are listed as
+the palm, then from the thumb.
+
+### Bugs, worst first
+
+Both were seen in Chromium.
+
+1. **In a small window that's wider than it's tall, there's no glove at all.**
+   - Input: open the page at 412 by 380, about half of a phone's split screen. Press "Skip to a
+     filled glove", or start game 7313.
+   - Right: the scene shows, as it does at 412 by 413. SPEC.md asks for a drawing in which you see
+     the finger balloon.
+   - Seen: the canvas is 0 by 0 pixels. The game says "Tap a finger", and there's none to tap.
+     Outside the game, the hint runs down the left edge a word to a line, over the title, the number
+     field and Squeeze.
+   - The canvas is also 0 pixels wide at 390 by 380 and at 320 by 200. It's 7 wide at 427 by 267,
+     which is what 1,280 by 800 becomes when zoomed to 300%, and 80 wide at 500 by 480.
+2. **A dropped glove can wag its thumb for good, with nothing touching it.** This is the tremble that
+   the first review didn't count. It loses no water.
+   - Input: dip once, soap the middle finger, and dip twice more, for coats of 3, 3, 3, 1, 3 and 3.
+     Fill to the brim and knot it. Press Squeeze, and 4, 6 or 10 seconds later Drop. Wait two minutes.
+   - Right: it lies still, as most dropped gloves do. Nothing is driving it.
+   - Seen: the thumb flaps up and down by about its own width, three times in two seconds. Its
+     figure under "Drops" runs from 0 to 69 and back each time, and the palm's from 8,422 to 8,353.
+     The swing is as large after two minutes as after one.
+   - Through the rules, 54 of 1,000 random gloves of 14,000 or 16,000 drops were still moving a minute
+     after Squeeze and Drop. None of 1,000 hanging gloves was, nor of 500 dropped with no squeeze.
+
+### For the owner to decide
+
+All were seen in Chromium. README.md names each gap but the last.
+
+- **You can't band a finger while another of yours holds the palm.** Two hints say to band and keep
+  squeezing. On a touch screen, hold the palm, and with a second finger drag a band onto the balloon
+  or tap its Band button. Neither does anything. Letting go first works.
+- **A tap that slides 9 pixels calls no finger.** At 390 by 800, in round 1 of game 7313, touch the
+  middle of the glove's middle finger and slide 9 pixels along it. Nothing is called, though the
+  touch never left that finger. A slide of 7 pixels calls it.
+- **Holding the palm can leave the biggest balloon on a finger that isn't the lowest.** With coats of
+  3, 2, 3, 3, 3 and 1 at the brim, the little finger shows 2.7 kPa and the thumb 3.0. Hold the palm
+  for six seconds. The little finger does go first, but the thumb ends with 7,320 drops to its 3,232.
+- **A quick press of Dip adds no coat.** Three presses 0.6 seconds apart give two coats.
+- **On a phone, the news of a trick covers the glove.** Follow the hint for "Three at once" with the
+  table's buttons, having done no trick before. At 844 by 390, three toasts hide nearly all of the
+  three balloons. At 390 by 800 they hide the palm.
+
+### What else was tried
+
+None of this found a bug.
+
+- **Through the rules, with no browser:** all 15,625 coatings, each with the least water that the
+  panel calls ready. After one Squeeze each kept a balloon, and only on fingers within 0.1 kPa of the
+  lowest figure. Each of 3,000 random gloves kept one after a hold of 3 to 14 seconds, if not always
+  on that finger. The hint for "Two at once" worked on all 4,096 gloves that it allows, and the first
+  four hints on 1,421 gloves, in each of the tests' three ways of squeezing.
+- **With a touch screen,** where the text and buttons are larger, and which no test of the project
+  turns on: a whole game at 390 by 800 and 1,280 by 800, where the verdict, "Next glove" and "Even it
+  out" stayed in view. Also 500 random steps of three fingers at once, some interrupted. The drops
+  always added up, and no banded finger changed.
+- **Otherwise in Chromium:** 20 sizes of window, dark mode, the keyboard from Dip to the knot and
+  through the table, Enter held down through a verdict, letting go outside the canvas, and hiding and
+  resizing the tab during a game's squeeze. Memory grew by under 1 KB in 16 rounds of Squeeze, Slap
+  and "Even it out".
