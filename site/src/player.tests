@@ -22,6 +22,12 @@ pub fn press_at(tab: BrowserTab, x: F64, y: F64) {
   tab.pointer_down()
 }
 
+// Presses and lets go, wherever the pointer is.
+pub fn press_here(tab: BrowserTab) {
+  tab.pointer_down()
+  tab.pointer_up()
+}
+
 pub fn color_at(tab: BrowserTab, x: F64, y: F64) -> TestColor {
   pixels = scale(tab)
   tab.color_at(canvas, x * pixels, y * pixels)
