@@ -1,7 +1,8 @@
 // Double presses. `double_click` won't do for these, since Stet itself drops some of those.
+import random
 import test_tabs { BrowserTab, css, wait }
 import ./player {
-  call, dip, open_page, peel, press_here, scoreboard, skip_rounds, start_game, verdict,
+  call, canvas, dip, open_page, peel, press_here, scoreboard, skip_rounds, start_game, verdict,
 }
 
 with test_tabs
@@ -78,6 +79,57 @@ test "pressing the left end of Peel it off twice keeps the glove" {
   expect tab.is_visible("Fill it at the faucet") and total(tab) == "0 drops"
 }
 
+test "pressing Stop spilling twice stops it, and Spill some out twice spills a little" {
+  set_time_limit(120s)
+  tab = open_page()
+  go_to(tab, :faucet)
+  tab.set_frame_rate(10)
+  wait(1s)
+  press_twice(tab, "Spill some out")
+  wait(1s)
+  expect total(tab) == "13,400 drops"
+  tab.click("Spill some out")
+  wait(1s)
+  press_twice(tab, "Stop spilling")
+  wait(1s)
+  expect total(tab) == "10,400 drops"
+}
+
+test "no advice moves the faucet's buttons, which could slide Spill some out under a second press" {
+  set_time_limit(120s)
+  tab = test_tabs.open_blank_tab()
+  tab.add_touch_screen()
+  tab.visit("/")
+  tab.set_frame_rate(10)
+  tab.resize(320, 800)
+  for _ in 0..3 { dip(tab) }
+  peel(tab)
+  tab.click("Run the faucet")
+  var advice = Set<Text>()
+  place = tab.bounding_box("Spill some out")
+  for _ in 0..12 {
+    advice.add(tab.texts(css(".advice"))[0])
+    expect tab.bounding_box("Spill some out") == place
+    wait(500ms)
+  }
+
+  expect advice.size == 5
+}
+
+test "dismissing a toast twice calls no finger that was under it" {
+  set_time_limit(120s)
+  tab = opened_at(640, 300)
+  tab.click("Skip to a filled glove")
+  wait(1s)
+  tab.click("Slap")
+  wait(1500ms)
+  start_game(tab, "7313")
+  dismiss = css(".toasts button")
+  expect tab.bounding_box(dismiss).overlaps(tab.bounding_box("Call the index finger"))
+  press_twice(tab, dismiss)
+  expect verdict(tab) == waiting and tab.count(dismiss) == 0
+}
+
 test "a button that stays put takes both presses" {
   set_time_limit(120s)
   tab = open_page()
@@ -93,5 +145,94 @@ test "a button that stays put takes both presses" {
     press_here(tab)
     expect tab.attribute("Band the thumb", "aria-pressed") == "{is_on}"
     wait(200ms)
+  }
+}
+
+type Screen = mold | faucet | spilling | knotted | question | verdict
+
+// This uses the keyboard, so it works whatever was just pressed.
+fn go_to(tab: BrowserTab, screen: Screen) {
+  tab.set_frame_rate(10)
+  for button in ["Back to my glove", "Dip a new glove"] {
+    if tab.is_visible(button) { tab.press_in(button, "enter") }
+  }
+
+  match screen {
+    :mold => {
+      tab.press_in("Dip", "enter")
+      wait(1s)
+    }
+    :knotted => tab.press_in("Skip to a filled glove", "enter")
+    :faucet | :spilling => {
+      for button in ["Skip to a filled glove", "Untie it"] { tab.press_in(button, "enter") }
+      if screen == :spilling { tab.press_in("Spill some out", "enter") }
+    }
+    :question | :verdict => {
+      tab.type("Game number", "7313")
+      tab.press("enter")
+      if screen == :verdict {
+        tab.press_in("Call the ring finger", "enter")
+        wait(3200ms)
+      }
+    }
+  }
+
+  tab.set_frame_rate(2)
+}
+
+// `place` is the step, round or screen. The rest is what a stray press could cost.
+data Sight { place: List<Text>, calls: Int, is_spilling: Bool }
+
+fn look(tab: BrowserTab) -> Sight {
+  Sight {
+    place: tab.texts(css(".steps [aria-current=true], .scoreboard span")),
+    calls: tab.count(css(".called")),
+    is_spilling: tab.is_visible("Stop spilling"),
+  }
+}
+
+// Every button as it stands, and whatever has the focus.
+fn controls(tab: BrowserTab) -> List<Text> {
+  tab.texts(css("button")) + tab.texts(css("[aria-pressed=true]")) + tab.texts(css("h2:focus"))
+}
+
+// Scrolls so that a point of the button is this far down the window, or as near as it can be, and
+// points there. Returns false if the scene is in the way.
+fn aim(tab: BrowserTab, button: Int, across: F64, down: F64, goal: F64) -> Bool {
+  buttons = css("main button")
+  scroll_down(tab, tab.bounding_boxes(buttons)[button].y - goal)
+  (box, page) = (tab.bounding_boxes(buttons)[button], tab.bounding_box(css("html")))
+  if box.overlaps(tab.bounding_box(canvas)) { return false }
+  (x, y) = (box.x + box.width * across, box.y + box.height * down)
+  tab.point_at(css("html"), x - page.x, y - page.y)
+  true
+}
+
+test "on any button, a second press leaves a new screen alone, and never calls, spills or discards" {
+  set_time_limit(600s)
+  (width, height) = each((1280, 800), (390, 800))
+  screen = each(Screen.all)
+  tab = opened_at(width, height)
+  var dice = random.new(width + Int(screen))
+  go_to(tab, screen)
+  start = look(tab)
+  for button in 0..tab.count(css("main button")) {
+    for across in [0.9, 0.1] {
+      goal = F64(height) * (0.5 + 0.4 * dice.float())
+      if not aim(tab, button, across, 0.1 + 0.8 * dice.float(), goal) { continue }
+      press_here(tab)
+      wait(200ms)
+      (once, shown) = (look(tab), controls(tab))
+      press_here(tab)
+      twice = look(tab)
+      expect twice.place == once.place and twice.calls == once.calls
+      expect once.is_spilling or not twice.is_spilling
+      if once.place != start.place { expect controls(tab) == shown }
+
+      // One spot will do for a button that changes none of this.
+      if once == start { break }
+      wait(500ms)
+      go_to(tab, screen)
+    }
   }
 }
