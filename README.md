@@ -107,6 +107,8 @@ These are only tested:
   with 0.45 seconds to a second for each band, and someone quicker may need another try.
 - The gestures, the buttons, the tricks, and the figures and the chart in the panel. The drawing is
   checked at a few pixels. When a noise happens is tested, but not how it sounds.
+- All of "Pressing twice". One test presses each button twice, in two windows, on every screen but
+  the summary.
 - How hard each round is, and how often each finger is the answer. One test deals all 9,999 games.
   Another squeezes all 2,863 gloves that suit a round, and finds that each hangs still and balloons
   the finger with the lowest figure.
@@ -201,6 +203,16 @@ your faucet and lets go of your mold or glove, which then waits untouched. The g
 In windows of 1,280 by 800 and 390 by 800, the glove, the calls, the verdict and "Next glove" need
 no scrolling. Outside the game, nor does the hint in the larger one.
 
+## Pressing twice
+
+When a press brings up a new step, round or screen, another press on that spot within half a second
+does nothing. The spot is 20 pixels in every direction. A press elsewhere, a later press and the
+keyboard all work at once, and a button that stays put takes every press.
+
+So a double press never makes a call, spills water or throws a glove away, unless its first press
+asked for that. To keep that true, the same half second follows a press on a toast, which may have a
+button under it, and on "Stop spilling", which turns back into "Spill some out".
+
 ## Keeping the glove
 
 The glove is in a var that only state/keeper.stet can change. This is what stops an edit that would
@@ -258,7 +270,7 @@ It's in site/src. The first two folders have no vars or views.
 | rules | The rubber, the mold and the water, in whole numbers |
 | world | Shapes, springs and tongs, which move in 600 ticks a second, and the game's rules |
 | paint | The drawing on the canvas |
-| state | The glove's keeper, the game's referee, the page's other vars, the pointer's gestures and the sound |
+| state | The glove's keeper, the game's referee, the page's other vars, the pointer's gestures, double presses and the sound |
 | views | The markup |
 
 The page uses Stet's look, icons, toasts and data table. It leaves out the tabs, since its three

@@ -79,6 +79,9 @@ canvas:active { cursor: grabbing }
 
 .total { font-size: 1.7rem; font-weight: 800; font-variant-numeric: tabular-nums }
 
+/* A second line grows into the gaps, so that it can't move the buttons between two presses. */
+.panel .advice { min-height: 2lh; margin-block: -0.5lh; align-content: center }
+
 .actions { display: flex; flex-wrap: wrap; gap: 0.5rem }
 .actions > button { flex: 1 1 auto; min-height: 2.6rem }
 

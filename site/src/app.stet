@@ -4,6 +4,7 @@ import ./rules/glove { Glove }
 import ./state/best_score
 import ./state/keeper
 import ./state/pointer
+import ./state/presses
 import ./state/referee
 import ./state/sound
 import ./state/workshop
@@ -51,7 +52,7 @@ claim never uses Storage.set except [best_score.record]
 claim never uses best_score.record except [referee.advance]
 
 view Page() {
-  <main on.click={sound.prepare()}>
+  <main on.mount={presses.watch()} on.click={sound.prepare()}>
     <header>
       <h1>"A Glove Full of Water"</h1>
       <button
@@ -85,6 +86,6 @@ view Page() {
         :playing => <PlayPanel/>
       }
     </div>
-    <toasts.ToastList/>
+    <toasts.ToastList on.pointerup={presses.close_spot()}/>
   </main>
 }

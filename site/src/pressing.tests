@@ -84,7 +84,7 @@ test "pressing Stop spilling twice stops it, and Spill some out twice spills a l
   tab = open_page()
   go_to(tab, :faucet)
   tab.set_frame_rate(10)
-  wait(1s)
+  wait(2s)
   press_twice(tab, "Spill some out")
   wait(1s)
   expect total(tab) == "13,400 drops"
@@ -128,6 +128,69 @@ test "dismissing a toast twice calls no finger that was under it" {
   expect tab.bounding_box(dismiss).overlaps(tab.bounding_box("Call the index finger"))
   press_twice(tab, dismiss)
   expect verdict(tab) == waiting and tab.count(dismiss) == 0
+}
+
+// Presses Untie it, with the pointer left where Spill some out then comes up.
+fn untied() -> BrowserTab {
+  tab = opened_at(390, 800)
+  go_to(tab, :knotted)
+  scroll_down(tab, 2000.0)
+  tab.point_at("Untie it", 10.0, 10.0)
+  press_here(tab)
+  tab
+}
+
+test "the spot takes a press again after half a second, however many it has ignored" {
+  set_time_limit(120s)
+  tab = untied()
+  for pause in [200ms, 280ms] {
+    wait(pause)
+    press_here(tab)
+    expect not look(tab).is_spilling
+  }
+
+  wait(40ms)
+  press_here(tab)
+  expect look(tab).is_spilling
+}
+
+test "a second press that's a little off or held down is ignored, and one elsewhere or a key isn't" {
+  set_time_limit(120s)
+  tab = untied()
+  (pixels, is_elsewhere) = each((18.0, false), (24.0, true))
+  tab.point_at("Spill some out", 10.0 + pixels, 10.0)
+  tab.pointer_down()
+  wait(1s)
+  tab.pointer_up()
+  expect look(tab).is_spilling == is_elsewhere
+  tab.press_in("Knot the wrist", "enter")
+  expect look(tab).place == ["Squeeze"]
+}
+
+test "a screen that a key brings up takes a press at once, even on the last spot" {
+  set_time_limit(120s)
+  tab = untied()
+  wait(1s)
+  press_here(tab)
+  for button in ["Knot the wrist", "Untie it"] { tab.press_in(button, "enter") }
+  expect not look(tab).is_spilling
+  press_here(tab)
+  expect look(tab).is_spilling
+}
+
+test "a finger's second tap on the scene calls nothing, and a later one does" {
+  set_time_limit(120s)
+  tab = opened_at(390, 800)
+  go_to(tab, :verdict)
+  scroll_down(tab, 100.0)
+  button = tab.bounding_box("Next glove")
+  (x, y) = (button.x + button.width / 2.0, button.y + button.height / 2.0)
+  for (pause, calls) in [(200ms, 0), (400ms, 0), (0ms, 1)] {
+    tab.finger_down(css("html"), x, y - tab.bounding_box(css("html")).y)
+    tab.finger_up()
+    expect look(tab).calls == calls and scoreboard(tab).contains("Round 2")
+    wait(pause)
+  }
 }
 
 test "a button that stays put takes both presses" {

@@ -2,6 +2,7 @@ import icons { Icon }
 import ../rules/chamber { brim }
 import ../rules/glove { plump }
 import ../state/keeper
+import ../state/presses
 import ../state/workshop
 
 fn advice(drops: Int, has_enough: Bool) -> Str {
@@ -15,6 +16,12 @@ fn advice(drops: Int, has_enough: Bool) -> Str {
   }
 
   if drops < brim { "It's plump, and ready to knot." } else { "It's full to the brim." }
+}
+
+fn toggle_spilling() {
+  // The button stays put, but the rest of a double press on "Stop spilling" would spill it all.
+  if keeper.toy?.pouring == :emptying { presses.close_spot() }
+  workshop.toggle_pouring(:emptying)
 }
 
 pub view FillPanel() {
@@ -47,7 +54,7 @@ pub view FillPanel() {
       <button
         class="link"
         disabled={(keeper.toy?.glove.palm.water else 0) == 0}
-        on.click={workshop.toggle_pouring(:emptying)}
+        on.click={toggle_spilling()}
       >
         if @pouring == :emptying { "Stop spilling" } else { "Spill some out" }
       </button>

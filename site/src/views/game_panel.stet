@@ -1,6 +1,7 @@
 // A round of "Which finger?".
 import icons { Icon }
 import ../rules/mold { Finger }
+import ../state/presses
 import ../state/referee
 import ../state/workshop
 import ../world/forecast
@@ -63,10 +64,15 @@ view Verdict(choice: Finger?, answer: Finger?) {
 pub view GamePanel(game: Game) {
   var is_summed_up = false
 
+  fn sum_up() {
+    @is_summed_up = true
+    presses.close_spot()
+  }
+
   if @is_summed_up {
     <Summary game={game}/>
   } else {
-    <Round game={game} on.finish={@is_summed_up = true}/>
+    <Round game={game} on.finish={sum_up()}/>
   }
 }
 
