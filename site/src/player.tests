@@ -122,3 +122,36 @@ pub fn skip_rounds(tab: BrowserTab, count: Int) {
 }
 
 pub fn verdict(tab: BrowserTab) -> Text { tab.texts(css(".verdict")).join("") }
+
+pub type Screen = mold | faucet | spilling | knotted | question | verdict
+
+// This uses the keyboard, so it works whatever was just pressed.
+pub fn go_to(tab: BrowserTab, screen: Screen) {
+  tab.set_frame_rate(10)
+  for button in ["Back to my glove", "Dip a new glove"] {
+    if tab.is_visible(button) { tab.press_in(button, "enter") }
+  }
+
+  match screen {
+    :mold => {
+      tab.press_in("Dip", "enter")
+      wait(1s)
+    }
+    :knotted => tab.press_in("Skip to a filled glove", "enter")
+    :faucet | :spilling => {
+      for button in ["Skip to a filled glove", "Untie it"] { tab.press_in(button, "enter") }
+      if screen == :spilling { tab.press_in("Spill some out", "enter") }
+    }
+    :question | :verdict => {
+      tab.type("Game number", "7313")
+      tab.press("enter")
+      if screen == :verdict {
+        tab.press_in("Call the ring finger", "enter")
+        wait(3200ms)
+      }
+    }
+  }
+
+  // Few frames keep a long test quick.
+  tab.set_frame_rate(2)
+}

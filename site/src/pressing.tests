@@ -2,7 +2,7 @@
 import random
 import test_tabs { BrowserTab, css, wait }
 import ./player {
-  call, canvas, dip, open_page, peel, press_here, scoreboard, skip_rounds, start_game, verdict,
+  Screen, call, canvas, dip, go_to, open_page, peel, press_here, scoreboard, skip_rounds, start_game, verdict,
 }
 
 with test_tabs
@@ -209,38 +209,6 @@ test "a button that stays put takes both presses" {
     expect tab.attribute("Band the thumb", "aria-pressed") == "{is_on}"
     wait(200ms)
   }
-}
-
-type Screen = mold | faucet | spilling | knotted | question | verdict
-
-// This uses the keyboard, so it works whatever was just pressed.
-fn go_to(tab: BrowserTab, screen: Screen) {
-  tab.set_frame_rate(10)
-  for button in ["Back to my glove", "Dip a new glove"] {
-    if tab.is_visible(button) { tab.press_in(button, "enter") }
-  }
-
-  match screen {
-    :mold => {
-      tab.press_in("Dip", "enter")
-      wait(1s)
-    }
-    :knotted => tab.press_in("Skip to a filled glove", "enter")
-    :faucet | :spilling => {
-      for button in ["Skip to a filled glove", "Untie it"] { tab.press_in(button, "enter") }
-      if screen == :spilling { tab.press_in("Spill some out", "enter") }
-    }
-    :question | :verdict => {
-      tab.type("Game number", "7313")
-      tab.press("enter")
-      if screen == :verdict {
-        tab.press_in("Call the ring finger", "enter")
-        wait(3200ms)
-      }
-    }
-  }
-
-  tab.set_frame_rate(2)
 }
 
 // `place` is the step, round or screen. The rest is what a stray press could cost.

@@ -1,6 +1,6 @@
 // The page in windows of any size.
-import test_tabs { BrowserTab, css, wait }
-import ./player { canvas, open_page, press_at, scoreboard, start_game }
+import test_tabs { BoundingBox, BrowserTab, css, open_blank_tab, wait }
+import ./player { Screen, canvas, go_to, open_page, press_at, scoreboard, start_game }
 
 with test_tabs
 
@@ -33,4 +33,55 @@ test "a small, wide window has a scene in each step, and a finger to tap in the 
   tab.pointer_up()
   wait(3200ms)
   expect scoreboard(tab) == "Game 7313, Round 1 of 10, Score 1"
+}
+
+const controls = css("main :is(button, input)")
+
+// Each piece of text that isn't inside another.
+const writing = css(
+  "main :is(h1, h2, h3, p, small, li, figcaption, button, input, th, td):not(:is(button, li, td) *)"
+)
+
+fn expect_no_overlap(tab: BrowserTab) {
+  expect not tab.overflows_horizontally(writing)
+
+  // Neighbors in a table may share a fraction of a pixel.
+  boxes = tab.bounding_boxes(writing).map(box => {
+    BoundingBox { ..box, width: box.width - 0.5, height: box.height - 0.5 }
+  })
+
+  for i, box in boxes { expect boxes[..i].filter(other => other.overlaps(box)) == [] }
+}
+
+// With the page scrolled to its end, a scene that's still in view takes that much of the window.
+fn expect_controls_in_reach(tab: BrowserTab, width: Int, height: Int) {
+  (scene, panel) = (tab.bounding_box(canvas), tab.bounding_box(css(".panel")))
+  is_beside = panel.x >= scene.x + scene.width
+  room = F64(height) - if is_beside { 0.0 } else { max(scene.y + scene.height, 0.0) }
+  is_at_top = tab.bounding_box(css("html")).y == 0.0
+  expect not tab.overflows_horizontally(css(".panel, .panel div"))
+  for box in tab.bounding_boxes(controls) {
+    expect 0.0 <= box.x <= F64(width) - box.width and (box.height <= room or is_at_top)
+  }
+}
+
+// These lie on both sides of each size at which the layout changes.
+const widths = [320, 360, 412, 479, 480, 500, 579, 580, 700, 960, 961, 2560]
+const heights = [200, 231, 255, 256, 319, 380, 480, 800, 1440]
+
+test "any window from 320 by 200 has a scene, legible text and every control in reach" {
+  set_time_limit(600s)
+  tab = open_blank_tab()
+  if each(false, true) { tab.add_touch_screen() }
+  tab.visit("/")
+  go_to(tab, each(Screen.all))
+  for width in widths {
+    for height in heights {
+      tab.resize(width, height)
+      tab.scroll_by(css("html"), 0.0, 5000.0)
+      expect_a_scene(tab, height)
+      expect_no_overlap(tab)
+      expect_controls_in_reach(tab, width, height)
+    }
+  }
 }
