@@ -109,6 +109,7 @@ These are only tested:
   checked at a few pixels. When a noise happens is tested, but not how it sounds.
 - All of "Pressing twice". One test presses each button twice, in two windows, on every screen but
   the summary.
+- All of "Small windows", in 108 sizes and with a touch screen too, on every screen but the summary.
 - How hard each round is, and how often each finger is the answer. One test deals all 9,999 games.
   Another squeezes all 2,863 gloves that suit a round, and finds that each hangs still and balloons
   the finger with the lowest figure.
@@ -202,6 +203,13 @@ your faucet and lets go of your mold or glove, which then waits untouched. The g
 
 In windows of 1,280 by 800 and 390 by 800, the glove, the calls, the verdict and "Next glove" need
 no scrolling. Outside the game, nor does the hint in the larger one.
+
+## Small windows
+
+In any window of at least 320 by 200, the scene is at least 160 pixels wide and no taller than the
+window. No text overlaps other text, and scrolling up and down reaches every control. A window that's
+under 480 pixels wide has the panel below the scene, as a phone does. If it's also under 320 high,
+the scene scrolls away with the rest.
 
 ## Pressing twice
 

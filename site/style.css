@@ -6,21 +6,25 @@
   --radius: 10px;
   --font-heading: ui-rounded, system-ui, sans-serif;
   --panel-width: 25rem;
+  --least-scene: 160px;
   --water: #2ea6dd;
   --sunny: light-dark(#ffeca8, #574510);
 }
 
 :root, body { background: light-dark(#fbf6ea, #11191b) }
 
-/* The scene takes as much of the window as it can, with the hint below and the panel beside it. */
+/* The scene takes as much of the window as it can, with the hint below and the panel beside it.
+   Once it's down to its least width, the panel gives way. */
 main {
+  --gutter: 1.75rem;
   display: grid;
   grid-template:
     "scene header" auto
     "scene panel" 1fr
-    / minmax(0, calc((100dvh - 5.5rem) * 1.12)) var(--panel-width);
+    / minmax(var(--least-scene), calc((100dvh - 5.5rem) * 1.12))
+    min(var(--panel-width), 100% - var(--least-scene) - var(--gutter));
   justify-content: center;
-  gap: 0.5rem 1.75rem;
+  gap: 0.5rem var(--gutter);
   max-width: none;
   padding: 1.25rem;
 }
@@ -28,7 +32,7 @@ main {
 main > header { grid-area: header; display: grid; grid-template-columns: 1fr auto; align-items: center; gap: 0.25rem 0.6rem }
 h1 { margin: 0; font-size: 1.6rem; font-weight: 800; color: var(--primary-text) }
 h2 { font-size: 1.15rem }
-.panel { grid-area: panel; min-width: 0; outline: none }
+.panel { grid-area: panel; min-width: 0; outline: none; container-type: inline-size }
 .scene { grid-area: scene; align-self: start; position: sticky; top: 1.25rem }
 .next-trick { margin: 0.6rem 0 0; font-size: 0.85rem }
 
@@ -53,16 +57,34 @@ canvas:active { cursor: grabbing }
   :root { --panel-width: 22rem }
 }
 
-/* On a phone the scene stays in view while the panel scrolls under it. */
-@media (max-width: 60rem) and (orientation: portrait) {
-  /* This is the scene's height, so that a control that gets the focus scrolls clear of it. */
-  :root { scroll-padding-top: calc(min(100vw, 60dvh) * 500 / 560 + 0.5rem) }
+/* Below this the scene and the panel no longer both fit, so the margins go first. */
+@media (width < 580px) {
+  h1 { font-size: 1.3rem }
+  main { --gutter: 0.5rem; padding: 0.5rem }
+  .scene { top: 0.5rem }
+}
+
+/* On a phone, or with no room for the two side by side, the scene stays in view while the panel
+   scrolls under it. */
+@media (max-width: 60rem) and (orientation: portrait), (width < 480px) {
+  :root {
+    --scene-width: max(60dvh, var(--least-scene));
+    /* This is the scene's height, so that a control that gets the focus scrolls clear of it. */
+    scroll-padding-top: calc(min(100vw, var(--scene-width)) * 500 / 560 + 0.5rem);
+  }
+
   main { display: flex; flex-direction: column; padding: 0.75rem }
   h1 { font-size: 1.3rem }
   .scene { display: contents }
-  .scene canvas { position: sticky; top: 0; z-index: 5; width: min(100%, 60dvh); align-self: center }
+  .scene canvas { position: sticky; top: 0; z-index: 5; width: min(100%, var(--scene-width)); align-self: center }
   /* If the browser kept the hint in place as the panel grew, the buttons would go under the scene. */
   .next-trick { order: 1; margin: 0; overflow-anchor: none }
+}
+
+/* Here a scene that stayed in view would leave no room for a control. */
+@media (width < 480px) and (height < 320px) {
+  :root { scroll-padding-top: 0 }
+  .scene canvas { position: static }
 }
 
 .steps { grid-column: span 2; display: flex; gap: 0.4rem; margin: 0.25rem 0 0; padding: 0; list-style-position: inside }
@@ -133,6 +155,14 @@ canvas:active { cursor: grabbing }
   font-variant-numeric: tabular-nums;
 }
 
+/* The table mustn't need scrolling sideways. It closes up, and then its buttons wrap. */
+.gauges td:has(button) { white-space: normal }
+
+@container (width < 22rem) {
+  .gauges :is(td, th) { padding-inline: 0.15rem }
+  .share { min-width: 4em }
+}
+
 h3 { font-size: 0.95rem }
 .tricks { display: grid; grid-template-columns: 1fr 1fr; gap: 0.15rem; margin: 0.25rem 0; padding: 0 }
 .tricks li { display: flex; align-items: center; gap: 0.4rem; margin: 0; padding: 0 0.3rem; border-radius: 1rem }
@@ -140,7 +170,7 @@ h3 { font-size: 0.95rem }
 .toasts { --toasts-inset: auto auto 5.5rem 2rem }
 
 /* At the foot of a phone, a toast would cover the chart's letters, and at the top left the bands. */
-@media (max-width: 60rem) and (orientation: portrait) {
+@media (max-width: 60rem) and (orientation: portrait), (width < 480px) {
   .toasts { --toasts-inset: 0 0.75rem auto auto; max-width: 65vw }
 }
 

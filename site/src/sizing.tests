@@ -53,21 +53,25 @@ fn expect_no_overlap(tab: BrowserTab) {
   for i, box in boxes { expect boxes[..i].filter(other => other.overlaps(box)) == [] }
 }
 
-// With the page scrolled to its end, a scene that's still in view takes that much of the window.
+// How much of the window's height the scene takes from the panel, however far that's scrolled.
+fn covered_by_the_scene(tab: BrowserTab) -> F64 {
+  if tab.bounding_box(css(".panel")).x > tab.bounding_box(canvas).x { return 0.0 }
+  tab.scroll_by(css("html"), 0.0, 5000.0)
+  scene = tab.bounding_box(canvas)
+  max(scene.y + scene.height, 0.0)
+}
+
 fn expect_controls_in_reach(tab: BrowserTab, width: Int, height: Int) {
-  (scene, panel) = (tab.bounding_box(canvas), tab.bounding_box(css(".panel")))
-  is_beside = panel.x >= scene.x + scene.width
-  room = F64(height) - if is_beside { 0.0 } else { max(scene.y + scene.height, 0.0) }
-  is_at_top = tab.bounding_box(css("html")).y == 0.0
+  room = F64(height) - covered_by_the_scene(tab)
   expect not tab.overflows_horizontally(css(".panel, .panel div"))
   for box in tab.bounding_boxes(controls) {
-    expect 0.0 <= box.x <= F64(width) - box.width and (box.height <= room or is_at_top)
+    expect 0.0 <= box.x <= F64(width) - box.width and box.height <= room
   }
 }
 
 // These lie on both sides of each size at which the layout changes.
 const widths = [320, 360, 412, 479, 480, 500, 579, 580, 700, 960, 961, 2560]
-const heights = [200, 231, 255, 256, 319, 380, 480, 800, 1440]
+const heights = [200, 231, 267, 319, 320, 380, 480, 800, 1440]
 
 test "any window from 320 by 200 has a scene, legible text and every control in reach" {
   set_time_limit(600s)
@@ -78,7 +82,6 @@ test "any window from 320 by 200 has a scene, legible text and every control in 
   for width in widths {
     for height in heights {
       tab.resize(width, height)
-      tab.scroll_by(css("html"), 0.0, 5000.0)
       expect_a_scene(tab, height)
       expect_no_overlap(tab)
       expect_controls_in_reach(tab, width, height)
