@@ -429,6 +429,22 @@ pub proof fn evening_out_only_shrinks_balloons(toy: Toy, finger: Finger) {
   chamber.evening_only_shrinks_balloons(ready.glove.palm, before, ready.squeeze_and_weight(finger))
 }
 
+// Spilling neither stops nor stalls while there's water that no band seals. Each tick spills five
+// drops of the palm's, and leaves five there for the next, or else all that's left.
+pub proof fn spilling_goes_on(toy: Toy) {
+  require toy.pouring == :emptying and not toy.glove.is_knotted() and toy.hold is :free
+  require after_faucet(toy).faucet_swing >= 1.0
+
+  spec after = stepped(toy)
+  claim if unsealed(toy.glove) > 0 { after.pouring == :emptying }
+  claim after.glove.water() == toy.glove.water() - min(toy.glove.palm.water, 5)
+  claim after.glove.palm.water >= min(unsealed(after.glove), 5)
+}
+
+spec fn unsealed(glove: Glove) -> Int {
+  glove.water() - glove.fingers.sum(finger => if finger.is_banded { finger.water } else { 0 })
+}
+
 proof fn a_tick_follows_the_law(toy: Toy, finger: Finger) {
   spec ready = after_hands(after_faucet(toy))
   spec drops = chamber.inflow(ready.glove.palm, toy.glove.finger(finger), ready.push_on(finger))
