@@ -44,8 +44,8 @@ These are proved, for any numbers that don't overflow:
   - Coats become thickness by one formula.
   - The rubber's pressure depends only on its thickness, width and stretch.
   - The push depends only on the tongs, the swing and where the fingertip is from the palm. While
-    the glove is evened out, the rubber and water of that finger and the palm count too. How each
-    finger swings to its position is only tested.
+    the glove is evened out or spilled, the rubber and water of that finger and the palm count too.
+    How each finger swings to its position is only tested.
 - **Water follows the pressure,** counting the push. It never runs against it, and a harder push
   never sends less into a finger. With no band, it does run when the difference is 60 pascals or
   more, if the finger has a drop to give or the palm has five.
@@ -62,6 +62,11 @@ These are proved, for any numbers that don't overflow:
   with no band shrinks steadily. It loses 9 drops in every tick, or more if its pressure is over 100
   kPa. The glove keeps its rubber, its knot, its bands and its number of drops. That evening out
   lasts three seconds, and that no finger balloons afterward, are only tested.
+- **Spilling goes on while there's water that no band seals.** Once the faucet has swung in, each
+  tick spills five drops from the palm, or all that it has, and leaves it five for the next, or all
+  that's unsealed. No finger swells meanwhile, and none loses more than five drops in a tick unless
+  its pressure is over 100 kPa. That assumes that nothing holds the glove, and the page has no way
+  to hold an open one. The ten seconds, and when the button works, are only tested.
 - **A soaped part takes no coat,** and **the palm never balloons.**
 - **Moving the glove and its water through a frame never panics.**
 
@@ -172,6 +177,12 @@ water. Take the band off first to get the whole hand back.
 Two kinds of glove needn't come out the same. If the two lowest figures are within 0.1 kPa, the
 least sway can change which of those fingers balloon. And under about 2,700 drops, far too few for a
 balloon, the palm is dry, so a finger that you've squeezed flat has nothing to refill it.
+
+## Spilling
+
+"Spill some out" works whenever the open glove has water that no band seals. It goes on at 3,000
+drops a second until you stop it or only banded water is left, which takes ten seconds at most. The
+palm empties first, and then the fingers drain steadily.
 
 ## The game, "Which finger?"
 

@@ -58,5 +58,7 @@ test "it works when all the water is in the fingers, and stops when it's told to
   wait(200ms)
   tab.click("Stop spilling")
   wait(2s)
-  expect tab.texts(css(".total")) == ["900 drops"] and tab.is_enabled("Spill some out")
+
+  // The first of those 120 ticks only brought water to the palm.
+  expect tab.texts(css(".total")) == ["905 drops"] and tab.is_enabled("Spill some out")
 }

@@ -83,6 +83,11 @@ pub fn peel(dipped: Mold) -> Glove? {
 
 pub fn Glove.water(self) -> Int { @palm.water + @fingers.sum(finger => finger.water) }
 
+// The water that no band seals.
+pub fn Glove.loose_water(self) -> Int {
+  @palm.water + @fingers.sum(finger => if finger.is_banded { 0 } else { finger.water })
+}
+
 // Whether a squeeze would leave a balloon. A thick one drains unless the palm is fuller, and these
 // figures were found by trying every way to coat a glove.
 pub fn Glove.has_enough_water(self) -> Bool {

@@ -53,7 +53,7 @@ pub view FillPanel() {
     <div class="row">
       <button
         class="link"
-        disabled={(keeper.toy?.glove.palm.water else 0) == 0}
+        disabled={(keeper.toy?.glove.loose_water() else 0) == 0}
         on.click={toggle_spilling()}
       >
         if @pouring == :emptying { "Stop spilling" } else { "Spill some out" }

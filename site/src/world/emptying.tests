@@ -25,7 +25,7 @@ test "any glove spills all that no band seals within ten seconds, and no finger 
   for _ in 0..6000 {
     before = toy.glove.fingers
     toy.advance(tick)
-    for i, was in before { expect was.water - toy.glove.fingers[i].water <= 30 }
+    for i, was in before { expect 0 <= was.water - toy.glove.fingers[i].water <= 5 }
   }
 
   expect toy.glove.fingers.map(finger => finger.water) == sealed

@@ -211,7 +211,7 @@ fn Toy.run_faucet(edit self) {
   if @faucet_swing < 1.0 { return }
   match @pouring {
     :filling if @glove.water() < chamber.brim => @glove.pour_in(faucet_drops_a_tick)
-    :emptying if @glove.palm.water > 0 => @glove.pour_out(faucet_drops_a_tick)
+    :emptying if @glove.loose_water() > 0 => @glove.pour_out(chamber.spilling_pace)
     else => @pouring = :stopped
   }
 }
@@ -259,6 +259,8 @@ fn Toy.push_on(self, finger: Finger) -> Push {
   push = @squeeze_and_weight(finger)
   if @hold is :evening_out {
     chamber.evened(@glove.palm, @glove.finger(finger), push)
+  } else if @pouring == :emptying {
+    chamber.spilled(@glove.palm, @glove.finger(finger), push)
   } else {
     push
   }
@@ -312,9 +314,18 @@ spec data Squeeze { is_on_palm: Bool, effort: Effort, seconds_held: F64, ends_af
 // Evening out has to feel how swollen a finger is, and how hard it and the palm push back.
 spec data Evening { palm: Chamber, finger: Chamber, seconds_held: F64 }
 
+// Spilling has to feel how hard they push back too, and whether the palm has run short.
+spec data Spill { palm: Chamber, finger: Chamber }
+
 // All that the push on a finger may depend on. Its measurements would give away which it is, so
-// nothing but evening out gets them.
-spec data Load { offset_from_palm: Vec, felt_gravity: Vec, squeeze: Squeeze?, evening: Evening? }
+// nothing but evening out and spilling gets them.
+spec data Load {
+  offset_from_palm: Vec,
+  felt_gravity: Vec,
+  squeeze: Squeeze?,
+  evening: Evening?,
+  spill: Spill?,
+}
 
 // All that a finger's water may depend on. Nothing here says which finger it is.
 spec data Situation {
@@ -324,6 +335,7 @@ spec data Situation {
   // These decide what the faucet does to the palm.
   wrist: glove.Wrist,
   water: Int,
+  loose_water: Int,
   pouring: Pouring,
   peeled: F64,
   faucet_swing: F64,
@@ -336,6 +348,7 @@ spec fn Toy.situation(self, finger: Finger) -> Situation {
     load: @load(finger),
     wrist: @glove.wrist,
     water: @glove.water(),
+    loose_water: @glove.loose_water(),
     pouring: @pouring,
     peeled: @peeled,
     faucet_swing: @faucet_swing,
@@ -348,7 +361,13 @@ spec fn Toy.load(self, finger: Finger) -> Load {
     felt_gravity: @body.felt_gravity,
     squeeze: @squeeze_felt_by(finger),
     evening: @evening_felt_by(finger),
+    spill: @spill_felt_by(finger),
   }
+}
+
+spec fn Toy.spill_felt_by(self, finger: Finger) -> Spill? {
+  if @pouring != :emptying { return none }
+  Spill { palm: @glove.palm, finger: @glove.fingers[Int(finger)] }
 }
 
 spec fn Toy.evening_felt_by(self, finger: Finger) -> Evening? {
@@ -385,8 +404,8 @@ proof fn the_tongs_are_fair(one: Toy, here: Finger, other: Toy, there: Finger) {
   claim identical(after_hands(one).situation(here), after_hands(other).situation(there))
 }
 
-// Two fingers under the same load get the same push. Unless they're being evened out, that's so
-// whatever their rubber and their water.
+// Two fingers under the same load get the same push. Unless they're being evened out or spilled,
+// that's so whatever their rubber and their water.
 pub proof fn the_pushes_are_fair(one: Toy, here: Finger, other: Toy, there: Finger) {
   require identical(one.load(here), other.load(there))
   claim one.push_on(here) == other.push_on(there)
@@ -439,6 +458,29 @@ pub proof fn spilling_goes_on(toy: Toy) {
   claim if unsealed(toy.glove) > 0 { after.pouring == :emptying }
   claim after.glove.water() == toy.glove.water() - min(toy.glove.palm.water, 5)
   claim after.glove.palm.water >= min(unsealed(after.glove), 5)
+
+  if after.pouring == :emptying {
+    spilling_is_steady(toy, :thumb)
+    spilling_is_steady(toy, :index)
+    spilling_is_steady(toy, :middle)
+    spilling_is_steady(toy, :ring)
+    spilling_is_steady(toy, :little)
+  }
+}
+
+// While the glove is spilled, no finger swells, and none loses more than five drops in a tick.
+pub proof fn spilling_is_steady(toy: Toy, finger: Finger) {
+  require stepped(toy).pouring == :emptying and toy.hold is :free
+
+  spec before = toy.glove.finger(finger)
+  claim gain(toy, finger) <= 0 and if before.pressure() <= 100_000 { gain(toy, finger) >= -5 }
+  claim if after_faucet(toy).glove.palm.water < 5 and not before.is_banded {
+    gain(toy, finger) <= -min(before.water, 5)
+  }
+
+  spec ready = after_hands(after_faucet(toy))
+  a_tick_follows_the_law(toy, finger)
+  chamber.spilling_drains_steadily(ready.glove.palm, before, ready.squeeze_and_weight(finger))
 }
 
 spec fn unsealed(glove: Glove) -> Int {

@@ -151,10 +151,10 @@ test "a banded balloon outlasts untying, spilling, refilling and a new knot" {
   balloon = toy.glove.finger(:ring)
   toy.untie()
   toy.pour(:emptying)
-  while toy.glove.palm.water > 0 { toy.advance(tick) }
-  expect toy.glove.finger(:ring) == balloon
+  toy.advance(10.0)
+  expect toy.glove.finger(:ring) == balloon and toy.glove.water() == balloon.water
   toy.pour(:filling)
-  toy.advance(3.0)
+  toy.advance(4.0)
   toy.knot()
   expect toy.glove.wrist == :knotted(16_000) and toy.glove.finger(:ring) == balloon
   expect balloon.is_banded and balloon.is_ballooned()
