@@ -1,7 +1,8 @@
 // A glove that's dropped and left alone.
-import ../rules/mold { Finger, Part }
+import random
+import ../rules/mold { Finger }
 import ../samples { dipped, hung }
-import ./plane { distance }
+import ./plane { distance, vec }
 import ./toy { Toy }
 
 fn squeezed(coats: [Int], drops: Int) -> Toy {
@@ -29,4 +30,33 @@ test "a full glove with a thin middle finger doesn't go on wagging its thumb" {
   toy.toggle_cord()
   expect_to_lie_still(edit toy)
   expect mold.parts.sum(part => toy.glove.chamber(part).water) == 16_000
+}
+
+fn play_with(edit toy: Toy, edit dice: random.Rng) {
+  part = mold.parts[dice.below(6)]
+  match dice.below(7) {
+    0 | 1 => toy.set_band(Finger.all[dice.below(5)], dice.below(4) > 0)
+    2 => toy.squeeze(part)
+    3 => toy.drag(part, vec(560.0 * dice.float(), 455.0 * dice.float()))
+    4 => toy.perform(:wave)
+    5 => toy.perform(:slap)
+    else => toy.even_out()
+  }
+
+  toy.advance(3.0 * dice.float())
+  toy.let_go()
+}
+
+// Only a few gloves in a hundred are restless, so each run draws many.
+test "any glove lies still within half a minute, whatever was done before and after the drop" {
+  set_time_limit(300s)
+  var dice = random.new(each(0..4))
+  for _ in 0..100 {
+    coats = List.filled_by(6, _ => 1 + dice.below(5))
+    var toy = squeezed(coats, min(1 + dice.below(32_000), 16_000))
+    for _ in 0..dice.below(5) { play_with(edit toy, edit dice) }
+    toy.toggle_cord()
+    for _ in 0..dice.below(2) { play_with(edit toy, edit dice) }
+    expect_to_lie_still(edit toy)
+  }
 }
