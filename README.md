@@ -107,6 +107,7 @@ These are only tested:
   game's.
 - Which parts a dip coats, how thick a coat is, and that the ready-made glove favors no part.
 - The dangling, waving and slapping, and that rough play leaves the glove in one piece.
+- That a glove that's dropped and left alone lies still within half a minute, on 400 drawn gloves.
 - That each trick can be done by following its hint, on a glove with enough water, with half a
   second to react. The last two hints say which glove they need. The one for "Three at once" works
   with 0.45 seconds to a second for each band, and someone quicker may need another try.
@@ -267,6 +268,8 @@ in state/keeper.stet or state/workshop.stet needs that claim too, or only tests 
 - "Leave a balloon" takes a balloon with no band, and a second and a half in which the glove isn't
   held and no band is changed.
 - The palm swells by the same law, but 16,000 drops, which is the brim, are too few to balloon it.
+- A glove that's dropped and left alone starts sticking to the counter after 8 seconds, and is stuck
+  fast after 14. Handling it, changing a band or hanging it up frees it at once.
 - The glove never bursts. You can untie it to add or spill water, and its bands stay on.
 - The game's number is typed beside its button, so one press starts it. Spaces around the number and
   zeros before it are ignored, and a sign is refused.

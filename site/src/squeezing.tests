@@ -122,3 +122,22 @@ test "a trick is ticked once however often it's done, and the hint moves on" {
   expect tab.is_visible("Tricks: 3 of 6")
   expect tab.texts(css(".hint")) == ["Put a band on a finger while it's swollen."]
 }
+
+test "half a minute after a drop, the drops have stopped changing" {
+  set_time_limit(240s)
+  tab = player.open_page()
+  player.dip(tab)
+  tab.click("Soap the middle finger")
+  for _ in 0..2 { player.dip(tab) }
+  player.peel(tab)
+  player.fill_to_the_brim(tab)
+  tab.click("Squeeze")
+  wait(6s)
+  tab.click("Drop")
+  wait(30s)
+  drops = shares(tab)
+  for _ in 0..10 {
+    wait(200ms)
+    expect shares(tab) == drops and drops.sum() == 16_000
+  }
+}

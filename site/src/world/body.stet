@@ -91,6 +91,15 @@ pub fn Body.step(edit self, glove: Glove) {
   }
 }
 
+// Takes away this share of all its motion.
+pub fn Body.slow_down(edit self, share: F64) {
+  kept = 1.0 - share
+  @spin *= kept
+  @cuff.velocity *= kept
+  @palm.velocity *= kept
+  for edit bulb in @bulbs { bulb.velocity *= kept }
+}
+
 fn Body.velocity_at(self, point: Vec) -> Vec {
   @palm.velocity + (point - @palm.position).perpendicular() * @spin
 }

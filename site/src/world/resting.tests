@@ -60,3 +60,33 @@ test "any glove lies still within half a minute, whatever was done before and af
     expect_to_lie_still(edit toy)
   }
 }
+
+test "a glove that has come to rest answers at once to whatever is done to it" {
+  var toy = squeezed([3, 3, 3, 1, 3, 3], 16_000)
+  toy.set_band(:middle, true)
+  toy.toggle_cord()
+  toy.advance(30.0)
+  before = toy.figure().palm.center
+  match each(0..6) {
+    0 => toy.toggle_cord()
+    1 => toy.untie()
+    2 => toy.squeeze(:palm)
+    3 => toy.drag(:palm, vec(100, 100))
+    4 => toy.perform(:wave)
+    else => {
+      toy.set_band(:middle, false)
+      toy.even_out()
+    }
+  }
+
+  toy.advance(1.0)
+  expect distance(toy.figure().palm.center, before) > 2.0
+}
+
+test "a glove that was left hanging for long still falls when it's dropped" {
+  var toy = squeezed([3, 3, 3, 1, 3, 3], 16_000)
+  toy.advance(60.0)
+  toy.toggle_cord()
+  toy.advance(3.0)
+  expect toy.figure().palm.center.y > 350.0
+}

@@ -30,6 +30,12 @@ pub const button_squeeze_seconds = 3.0
 // Evening out lasts this long even once the balloons are gone, while any swinging dies down.
 const evening_seconds = 3.0
 
+// Rubber that's left lying sticks to the counter, a little from the first of these seconds and fast
+// from the second. Most gloves are still by then. In the rest, water firms a finger up, which lifts
+// it and drains it again, and ordinary friction never catches up with that.
+const sticks_from = 8.0
+const stuck_from = 14.0
+
 pub type Move =
   | pour(Pouring)
   | squeeze(part: Part, seconds: F64?)
@@ -60,6 +66,8 @@ pub type Toy {
   pinches: List<F64> = List.filled(6, 0.0),
   hold: Hold = :free,
   seconds_held: F64 = 0.0,
+  // This is how long it has been both dropped and left alone.
+  seconds_lying: F64 = 0.0,
   unspent_time: F64 = 0.0,
 }
   claim @pinches.size == 6
@@ -274,6 +282,9 @@ fn Toy.move_water(edit self) {
 fn Toy.move_body(edit self) {
   claim identical(@glove, old @glove)
 
+  @seconds_lying = if @is_hung { 0.0 } else { min(@seconds_lying + tick, @seconds_left_alone()) }
+  if @seconds_lying >= stuck_from { return }
+  @body.slow_down(plane.progress(@seconds_lying, sticks_from, stuck_from).powi(2))
   @body.cuff.force += @support()
   if @pull() is some(pull) {
     edit held = @body.blob(pull.part)
