@@ -2,7 +2,8 @@
 import random
 import test_tabs { BrowserTab, css, wait }
 import ./player {
-  Screen, call, canvas, dip, go_to, open_page, peel, press_here, scoreboard, skip_rounds, start_game, verdict,
+  Screen, call, canvas, dip, go_to, open_page, peel, press_here, scoreboard, skip_rounds,
+  start_game, verdict,
 }
 
 with test_tabs
