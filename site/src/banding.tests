@@ -1,20 +1,16 @@
 import test_tabs { BrowserTab, css, wait }
 import ./player {
-  color_at, dip, fill_for, move_to, news, open_page, peel, press_at, shares, with_glove,
+  banded, color_at, fill_for, make_glove, move_to, news, one_coat, open_page, press_at, shares, tap,
+  thin, with_glove,
 }
 import ./rules/mold { Finger }
 
 with test_tabs
 
-fn bands(tab: BrowserTab) -> Int { tab.count(css(".band[aria-pressed=true]")) }
-
 // For each finger from the thumb, its drops if it has a band.
 fn sealed_shares(tab: BrowserTab) -> List<Int?> {
-  drops = shares(tab)
-  Finger.all.map(finger => {
-    is_banded = tab.attribute("Band the {finger.label}", "aria-pressed") == "true"
-    if is_banded { some(drops[Int(finger) + 1]) } else { none }
-  })
+  (drops, bands) = (shares(tab), banded(tab))
+  Finger.all.map(finger => if bands.has(finger) { some(drops[Int(finger) + 1]) } else { none })
 }
 
 fn drag_band_to(tab: BrowserTab, x: F64, y: F64) {
@@ -25,7 +21,7 @@ fn drag_band_to(tab: BrowserTab, x: F64, y: F64) {
 
 test "a band keeps a balloon's every drop through a squeeze, until it's taken off" {
   set_time_limit(120s)
-  tab = with_glove("ring finger")
+  tab = with_glove(thin(:ring), 12_000)
   tab.click("Squeeze")
   wait(2s)
   tab.click("Band the ring finger")
@@ -40,58 +36,54 @@ test "a band keeps a balloon's every drop through a squeeze, until it's taken of
 
 test "a band is dragged onto a finger and nowhere else, and is tapped off" {
   set_time_limit(120s)
-  tab = with_glove("ring finger")
+  tab = with_glove(thin(:ring), 12_000)
   drag_band_to(tab, 280.0, 215.0)
   drag_band_to(tab, 450.0, 300.0)
-  expect bands(tab) == 0
+  expect banded(tab) == []
   drag_band_to(tab, 275.0, 325.0)
-  expect bands(tab) == 1 and tab.attribute("Band the middle finger", "aria-pressed") == "true"
+  expect banded(tab) == [:middle]
   wait(200ms)
   band = color_at(tab, 275.0, 286.0)
   expect band.r > 2 * band.g and band.r > 2 * band.b
-  press_at(tab, 275.0, 286.0)
-  tab.pointer_up()
-  expect bands(tab) == 0
+  tap(tab, 275.0, 286.0)
+  expect banded(tab) == []
 }
 
 test "a press beside a band leaves it on, and a drag from a bare finger brings no band" {
   set_time_limit(120s)
-  tab = with_glove("ring finger")
+  tab = with_glove(thin(:ring), 12_000)
   press_at(tab, 275.0, 286.0)
   move_to(tab, 275.0, 325.0)
   tab.pointer_up()
-  expect bands(tab) == 0
+  expect banded(tab) == []
   tab.click("Band the middle finger")
   for y in [215.0, 260.0, 312.0] {
-    press_at(tab, 275.0, y)
-    tab.pointer_up()
-    expect bands(tab) == 1
+    tap(tab, 275.0, y)
+    expect banded(tab) == [:middle]
   }
 }
 
 test "a tap on the end of a band takes off that band, and not the next finger's" {
   set_time_limit(120s)
   tab = open_page()
-  dip(tab)
-  peel(tab)
+  make_glove(tab, one_coat)
   fill_for(tab, 500ms)
   tab.click("Knot the wrist")
   for finger in ["middle", "ring"] { tab.click("Band the {finger} finger") }
   wait(6s)
   end = color_at(tab, 293.0, 223.0)
   expect end.r > 2 * end.g and end.r > 2 * end.b
-  press_at(tab, 291.0, 223.0)
-  tab.pointer_up()
-  expect sealed_shares(tab).map(share => share is not none) == [false, false, true, false, false]
+  tap(tab, 291.0, 223.0)
+  expect banded(tab) == [:middle]
 }
 
 test "a button's squeeze goes on while a band is dragged into place" {
   set_time_limit(120s)
-  tab = with_glove("thumb")
+  tab = with_glove(thin(:thumb), 12_000)
   tab.click("Squeeze")
   drag_band_to(tab, 275.0, 325.0)
   wait(2500ms)
-  expect bands(tab) == 1 and news(tab) == "Look at the thumb go!"
+  expect banded(tab) == [:middle] and news(tab) == "Look at the thumb go!"
 }
 
 test "bands and their shares outlast every other button, and a new knot" {

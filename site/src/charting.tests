@@ -1,6 +1,6 @@
 // The chart of the rubber's curve, as a player reads it.
 import test_tabs { BrowserTab, css, wait }
-import ./player { open_page, shares, with_even_glove }
+import ./player { open_page, shares, three_coats, with_glove }
 import ./rules/mold { Finger }
 
 with test_tabs
@@ -36,7 +36,7 @@ fn looking_sealed(tab: BrowserTab) -> List<Finger> {
 
 test "all five letters show before and after a squeeze, and only a banded finger looks sealed" {
   set_time_limit(120s)
-  tab = with_even_glove()
+  tab = with_glove(three_coats, 14_100)
   tab.resize(each(1280, 390), 800)
   expect_no_letter_to_be_covered(tab)
   tab.click("Squeeze")

@@ -1,14 +1,7 @@
 import test_tabs { BrowserTab, css, wait }
-import ./player { color_at, dip, fill_for, is_watery, news, open_page, peel, press_at }
+import ./player { color_at, dip, fill_for, is_watery, make_glove, news, one_coat, open_page, tap }
 
 with test_tabs
-
-fn at_the_faucet() -> BrowserTab {
-  tab = open_page()
-  dip(tab)
-  peel(tab)
-  tab
-}
 
 fn reading(tab: BrowserTab) -> List<Text> { tab.texts(css(".total, .advice")) }
 
@@ -24,15 +17,15 @@ test "a mold with a bare finger can't be peeled" {
 
 test "the faucet gives 3,000 drops a second until the brim, and the water shows" {
   set_time_limit(120s)
-  tab = at_the_faucet()
+  tab = open_page()
+  make_glove(tab, one_coat)
   expect reading(tab) == ["0 drops", "It's empty."] and tab.is_disabled("Knot the wrist")
   expect not is_watery(color_at(tab, 290.0, 240.0))
   fill_for(tab, 4s)
   wait(1s)
   expect reading(tab) == ["12,000 drops", "It's plump, and ready to knot."]
   expect is_watery(color_at(tab, 290.0, 240.0))
-  press_at(tab, 156.0, 390.0)
-  tab.pointer_up()
+  tap(tab, 156.0, 390.0)
   wait(3s)
   expect reading(tab) == ["16,000 drops", "It's full to the brim."]
   expect tab.is_disabled("Run the faucet")
@@ -41,8 +34,7 @@ test "the faucet gives 3,000 drops a second until the brim, and the water shows"
 test "a thick glove isn't called ready to knot until it would keep a balloon" {
   set_time_limit(120s)
   tab = open_page()
-  for _ in 0..5 { dip(tab) }
-  peel(tab)
+  make_glove(tab, [5; 6])
   fill_for(tab, 3400ms)
   expect reading(tab)
     == ["10,200 drops", "It's plump, but rubber this thick needs more water to keep a balloon."]
@@ -57,7 +49,8 @@ test "a thick glove isn't called ready to knot until it would keep a balloon" {
 
 test "knotting under a running faucet stops it, and the water can be spilled after untying" {
   set_time_limit(120s)
-  tab = at_the_faucet()
+  tab = open_page()
+  make_glove(tab, one_coat)
   tab.click("Run the faucet")
   wait(3s)
   tab.click("Knot the wrist")

@@ -1,6 +1,6 @@
 // The game in a window, and by the keyboard.
 import test_tabs { BrowserTab, css, wait }
-import ./player { canvas, is_in_view, open_page, scoreboard }
+import ./player { call, canvas, is_in_view, open_page, scoreboard, start_game, verdict }
 import ./rules/mold { Finger }
 import ./world/puzzle { deal, ranked }
 
@@ -71,19 +71,19 @@ test "a wrong verdict is red and a right one green, each with its own mark, and 
   set_time_limit(120s)
   tab = open_page()
   tab.resize(390, 800)
-  player.start_game(tab, "7313")
+  start_game(tab, "7313")
   tab.click("Call the thumb")
   expect color(tab) == "background-color: transparent;" and tab.count(mark) == 0
   wait(3200ms)
-  expect player.verdict(tab) == "Wrong. The ring finger ballooned."
+  expect verdict(tab) == "Wrong. The ring finger ballooned."
   cross = tab.attribute(mark, "d")
   expect color(tab) == "background-color: rgb(201, 47, 47);" and tab.is_visible(mark)
   expect_in_view(tab, 390, ["Next glove", "Even it out"])
 
   tab.click("Back to my glove")
-  player.start_game(tab, "7313")
-  player.call(tab, :ring)
-  expect player.verdict(tab) == "Right! The ring finger ballooned."
+  start_game(tab, "7313")
+  call(tab, :ring)
+  expect verdict(tab) == "Right! The ring finger ballooned."
   expect color(tab) == "background-color: rgb(26, 127, 55);" and tab.is_visible(mark)
   expect tab.attribute(mark, "d") != cross
   expect_in_view(tab, 390, ["Next glove", "Even it out"])
@@ -94,8 +94,8 @@ test "a wrong verdict is red and a right one green, each with its own mark, and 
 test "a game survives being played at random" {
   set_time_limit(240s)
   tab = open_page()
-  player.start_game(tab, "")
-  player.call(tab, :thumb)
+  start_game(tab, "")
+  call(tab, :thumb)
   tab.set_frame_rate(2)
   tab.run_random_steps(40)
 }

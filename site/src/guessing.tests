@@ -1,8 +1,8 @@
 // A round of the game, as a player sees it.
 import test_tabs { BrowserTab, css, wait }
 import ./player {
-  call, color_at, is_watery, move_to, news, open_page, press_at, scoreboard, shares, skip_rounds,
-  start_game, verdict, with_even_glove,
+  banded, call, color_at, figures, is_watery, move_to, news, open_page, press_at, scoreboard,
+  shares, skip_rounds, start_game, tap, three_coats, verdict, with_glove,
 }
 import ./rules/mold { Finger }
 import ./world/puzzle { Puzzle }
@@ -18,8 +18,6 @@ fn facts(tab: BrowserTab) -> List<Text> {
 fn score(tab: BrowserTab) -> Int {
   scoreboard(tab).cut_last(' ').1?.to_int() else panic("there's no score")
 }
-
-fn figures(tab: BrowserTab) -> Text { tab.texts(css("td.strength")).join(", ") }
 
 // This counts elements, so that it would find one that's there only for a screen reader.
 fn shows_figures(tab: BrowserTab) -> List<Bool> {
@@ -108,11 +106,6 @@ test "a game's glove can be evened out only after the verdict, which stands" {
   expect scoreboard(tab) == "Game 7313, Round 1 of 10, Score 0"
 }
 
-fn tap(tab: BrowserTab, x: F64, y: F64) {
-  press_at(tab, x, y)
-  tab.pointer_up()
-}
-
 test "a banded finger can't be called, and the first tap on another stands" {
   set_time_limit(240s)
   tab = open_page()
@@ -166,7 +159,7 @@ test "the fingers have labels, a tap calls any of them, and afterward a press sq
 
 test "a ballooned and banded glove is as it was after three rounds and half a squeeze" {
   set_time_limit(240s)
-  tab = with_even_glove()
+  tab = with_glove(three_coats, 14_100)
   tab.click("Squeeze")
   wait(3s)
   tab.click("Band the middle finger")
@@ -193,12 +186,12 @@ test "a ballooned and banded glove is as it was after three rounds and half a sq
 
 test "a band that's being carried when the game is left lands on nothing" {
   set_time_limit(120s)
-  tab = with_even_glove()
+  tab = with_glove(three_coats, 14_100)
   start_game(tab, "19")
   call(tab, :ring)
   press_at(tab, 64.0, 92.0)
   move_to(tab, 275.0, 325.0)
   tab.press_in("Back to my glove", "enter")
   tab.pointer_up()
-  expect tab.count(css(".band")) == 5 and tab.count(css(".band[aria-pressed=true]")) == 0
+  expect tab.count(css(".band")) == 5 and banded(tab) == []
 }

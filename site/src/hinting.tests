@@ -1,17 +1,14 @@
 // The next trick's hint, as a player reads it.
 import test_tabs { BrowserTab, css, wait }
-import ./player { canvas, dip, fill_to_the_brim, is_in_view, open_page, peel }
+import ./player { canvas, fill_and_knot, is_in_view, make_glove, one_coat, open_page, thin }
 import ./world/tricks { Trick }
 
 with test_tabs
 
 // The little finger balloons first and is banded, and then another joins it.
 fn do_five_tricks(tab: BrowserTab) {
-  dip(tab)
-  tab.click("Soap the little finger")
-  for _ in 0..2 { dip(tab) }
-  peel(tab)
-  fill_to_the_brim(tab)
+  make_glove(tab, thin(:little))
+  fill_and_knot(tab, 16_000)
   tab.click("Squeeze")
   while not tab.texts(css(".done span")).has("Balloon the pinky") { wait(100ms) }
   tab.click("Band the little finger")
@@ -39,9 +36,8 @@ test "the whole hint for three at once shows while dipping, filling and squeezin
   expect tab.is_visible("Tricks: 5 of 6")
   tab.click("Dip a new glove")
   expect_the_last_hint(tab, "Dip")
-  dip(tab)
-  peel(tab)
+  make_glove(tab, one_coat)
   expect_the_last_hint(tab, "Fill")
-  fill_to_the_brim(tab)
+  fill_and_knot(tab, 16_000)
   expect_the_last_hint(tab, "Squeeze")
 }

@@ -1,13 +1,9 @@
 // The player's glove stays, with its knot and bands, until they change them or start over.
 import test_tabs { BrowserTab, css, wait }
-import ./player { dip, news, open_page, peel, shares }
+import ./player { banded, fill_and_knot, make_glove, news, open_page, shares }
 import ./rules/mold { Finger }
 
 with test_tabs
-
-fn banded(tab: BrowserTab) -> List<Finger> {
-  Finger.all.filter(finger => tab.attribute("Band the {finger.label}", "aria-pressed") == "true")
-}
 
 fn expect_glove(tab: BrowserTab, drops: Int, bands: [Finger]) {
   expect tab.is_visible("{drops.with_commas()} drops, knotted in") and shares(tab).sum() == drops
@@ -17,14 +13,8 @@ fn expect_glove(tab: BrowserTab, drops: Int, bands: [Finger]) {
 test "following the hint does three at once, and the glove is still there with its knot and bands" {
   set_time_limit(240s)
   tab = open_page()
-  dip(tab)
-  for finger in ["index", "little"] { tab.click("Soap the {finger} finger") }
-  dip(tab)
-  peel(tab)
-  tab.click("Run the faucet")
-  wait(6s)
-  tab.click("Knot the wrist")
-  wait(1s)
+  make_glove(tab, [2, 2, 1, 2, 2, 1])
+  fill_and_knot(tab, 16_000)
 
   // Each turn is a tenth of a second, and a band goes on five turns after its finger balloons.
   var swollen_for = [0; 5], bands = List<Finger>()

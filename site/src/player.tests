@@ -28,6 +28,11 @@ pub fn press_here(tab: BrowserTab) {
   tab.pointer_up()
 }
 
+pub fn tap(tab: BrowserTab, x: F64, y: F64) {
+  press_at(tab, x, y)
+  tab.pointer_up()
+}
+
 pub fn color_at(tab: BrowserTab, x: F64, y: F64) -> TestColor {
   pixels = scale(tab)
   tab.color_at(canvas, x * pixels, y * pixels)
@@ -38,7 +43,28 @@ pub fn dip(tab: BrowserTab) {
   wait(1500ms)
 }
 
-pub fn peel(tab: BrowserTab) {
+// Coats are listed as the palm, and then from the thumb.
+pub const one_coat = [1; 6]
+pub const three_coats = [3; 6]
+
+// One coat on this finger, and three everywhere else.
+pub fn thin(finger: Finger) -> [Int; 6] {
+  var coats = three_coats
+  coats[Int(finger) + 1] = 1
+  coats
+}
+
+// Dips a bare mold, soaps each part once it has its coats, and peels the glove off.
+pub fn make_glove(tab: BrowserTab, coats: [Int]) {
+  dips = coats.max() else panic("no coats are listed")
+  for done in 0..dips {
+    for i, part in mold.parts {
+      if coats[i] == done { tab.click("Soap the {part.label()}") }
+    }
+
+    dip(tab)
+  }
+
   tab.click("Peel it off")
   wait(1500ms)
 }
@@ -49,44 +75,56 @@ pub fn fill_for(tab: BrowserTab, time: Duration) {
   tab.click("Stop the faucet")
 }
 
-pub fn fill_to_the_brim(tab: BrowserTab) {
-  tab.click("Run the faucet")
-  wait(6s)
+// Fills an empty glove. The faucet gives 300 drops in a frame, and stops by itself at the brim.
+pub fn fill(tab: BrowserTab, drops: Int) {
+  require drops % 300 == 0 or drops == 16_000
+
+  if drops < 16_000 {
+    fill_for(tab, 100ms * (drops / 300))
+  } else {
+    tab.click("Run the faucet")
+    wait(6s)
+  }
+}
+
+pub fn fill_and_knot(tab: BrowserTab, drops: Int) {
+  fill(tab, drops)
   tab.click("Knot the wrist")
   wait(1s)
 }
 
+// A new page, with a knotted glove that hangs still.
+pub fn with_glove(coats: [Int], drops: Int) -> BrowserTab {
+  tab = open_page()
+  make_glove(tab, coats)
+  fill_and_knot(tab, drops)
+  wait(2s)
+  tab
+}
+
+// Waits until the tongs have let go, and as long again.
+pub fn squeeze(tab: BrowserTab) {
+  tab.click("Squeeze")
+  wait(6s)
+}
+
 pub fn is_watery(color: TestColor) -> Bool { color.b > color.r and color.b > 190 }
-
-// A knotted glove with 12,000 drops, which has one coat on this finger and three everywhere else.
-pub fn with_glove(thin: Str) -> BrowserTab {
-  tab = open_page()
-  dip(tab)
-  tab.click("Soap the {thin}")
-  dip(tab)
-  dip(tab)
-  peel(tab)
-  fill_for(tab, 4s)
-  tab.click("Knot the wrist")
-  wait(3s)
-  tab
-}
-
-// A knotted glove that hangs still, with 14,100 drops and three coats all over.
-pub fn with_even_glove() -> BrowserTab {
-  tab = open_page()
-  for _ in 0..3 { dip(tab) }
-  peel(tab)
-  fill_for(tab, 4700ms)
-  tab.click("Knot the wrist")
-  wait(3s)
-  tab
-}
 
 // The drops in the palm, and then in each finger from the thumb.
 pub fn shares(tab: BrowserTab) -> List<Int> {
   tab.texts(css(".share")).map(text => text.replace(",", "").to_int() else panic("it's no number"))
 }
+
+// The "Gives at" column, from the palm.
+pub fn figures(tab: BrowserTab) -> Text { tab.texts(css("td.strength")).join(", ") }
+
+// The fingers whose Band buttons are down.
+pub fn banded(tab: BrowserTab) -> List<Finger> {
+  Finger.all.filter(finger => tab.attribute("Band the {finger.label}", "aria-pressed") == "true")
+}
+
+// The drops in a glove that's under the faucet.
+pub fn total(tab: BrowserTab) -> Text { tab.texts(css(".total")).join("") }
 
 pub fn news(tab: BrowserTab) -> Text { tab.texts(css(".news")).join("") }
 

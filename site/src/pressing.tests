@@ -2,8 +2,8 @@
 import random
 import test_tabs { BrowserTab, css, wait }
 import ./player {
-  Screen, call, canvas, dip, go_to, open_page, peel, press_here, scoreboard, skip_rounds,
-  start_game, verdict,
+  Screen, call, canvas, dip, first_with_no_band, go_to, make_glove, one_coat, open_page, press_here,
+  scoreboard, skip_rounds, start_game, three_coats, total, verdict,
 }
 
 with test_tabs
@@ -26,14 +26,12 @@ fn press_twice(tab: BrowserTab, target: Str, from_left: F64? = none) {
 
 fn scroll_down(tab: BrowserTab, pixels: F64) { tab.scroll_by(css("html"), 0.0, pixels) }
 
-fn total(tab: BrowserTab) -> Text { tab.texts(css(".total")).join("") }
-
 test "pressing Another game twice calls no finger" {
   set_time_limit(300s)
   tab = opened_at(each(1280, 390), 800)
   start_game(tab, "7313")
   skip_rounds(tab, 9)
-  call(tab, player.first_with_no_band(tab))
+  call(tab, first_with_no_band(tab))
   tab.click("See the summary")
   wait(1s)
   tab.type("Game number", "7313")
@@ -103,8 +101,7 @@ test "no advice moves the faucet's buttons, which could slide Spill some out und
   tab.visit("/")
   tab.set_frame_rate(10)
   tab.resize(320, 800)
-  for _ in 0..3 { dip(tab) }
-  peel(tab)
+  make_glove(tab, three_coats)
   tab.click("Run the faucet")
   var advice = Set<Text>()
   place = tab.bounding_box("Spill some out")
@@ -197,8 +194,7 @@ test "a finger's second tap on the scene calls nothing, and a later one does" {
 test "a button that stays put takes both presses" {
   set_time_limit(120s)
   tab = open_page()
-  dip(tab)
-  peel(tab)
+  make_glove(tab, one_coat)
   press_twice(tab, "Run the faucet")
   wait(1s)
   expect total(tab) == "600 drops" and tab.is_visible("Run the faucet")

@@ -1,31 +1,14 @@
 // The "Even it out" button, as a player uses it.
 import test_tabs { BrowserTab, css, wait }
 import ./player {
-  canvas, color_at, dip, fill_to_the_brim, is_in_view, is_watery, move_to, news, open_page, peel,
-  press_at, shares,
+  canvas, color_at, figures, fill_and_knot, is_in_view, is_watery, make_glove, move_to, news,
+  one_coat, open_page, press_at, shares, squeeze, thin, with_glove,
 }
 
 with test_tabs
 
 const no_balloon = "No finger has ballooned."
 const ring_balloon = "Look at the ring finger go!"
-
-// A glove that's full to the brim and hangs still, with coats of 3, 3, 3, 3, 1 and 3.
-fn with_thin_ring() -> BrowserTab {
-  tab = open_page()
-  dip(tab)
-  tab.click("Soap the ring finger")
-  for _ in 0..2 { dip(tab) }
-  peel(tab)
-  fill_to_the_brim(tab)
-  wait(3s)
-  tab
-}
-
-fn squeeze(tab: BrowserTab) {
-  tab.click("Squeeze")
-  wait(6s)
-}
 
 fn expect_fingers(tab: BrowserTab, drops: [Int]) {
   now = shares(tab)
@@ -35,8 +18,8 @@ fn expect_fingers(tab: BrowserTab, drops: [Int]) {
 
 test "one press shrinks the balloon and gives the same glove back, with its tricks" {
   set_time_limit(120s)
-  tab = with_thin_ring()
-  (first, figures) = (shares(tab)[1..].list(), tab.texts(css("td.strength")))
+  tab = with_glove(thin(:ring), 16_000)
+  (first, first_figures) = (shares(tab)[1..].list(), figures(tab))
   expect_fingers(tab, [613, 633, 775, 653, 366])
   squeeze(tab)
   expect 6900 < shares(tab)[4] < 7100 and is_watery(color_at(tab, 295.0, 400.0))
@@ -47,7 +30,7 @@ test "one press shrinks the balloon and gives the same glove back, with its tric
   expect news(tab) == no_balloon and not is_watery(color_at(tab, 295.0, 400.0))
   wait(7s)
   expect_fingers(tab, first)
-  expect tab.texts(css("td.strength")) == figures
+  expect figures(tab) == first_figures
   expect tab.texts(css(".done span")) == ["Leave a balloon"]
   squeeze(tab)
   expect news(tab) == ring_balloon
@@ -56,9 +39,8 @@ test "one press shrinks the balloon and gives the same glove back, with its tric
 test "pressing it twice, or with no balloon, does no harm" {
   set_time_limit(120s)
   tab = open_page()
-  dip(tab)
-  peel(tab)
-  fill_to_the_brim(tab)
+  make_glove(tab, one_coat)
+  fill_and_knot(tab, 16_000)
   squeeze(tab)
   expect news(tab) == "Look at the middle finger go!"
   tab.click("Even it out")
@@ -76,7 +58,7 @@ test "pressing it twice, or with no balloon, does no harm" {
 
 test "it ends a squeeze, and no balloon comes back" {
   set_time_limit(120s)
-  tab = with_thin_ring()
+  tab = with_glove(thin(:ring), 16_000)
   tab.click("Squeeze")
   wait(2s)
   expect news(tab) == ring_balloon
@@ -93,7 +75,7 @@ test "it ends a squeeze, and no balloon comes back" {
 
 test "a squeeze takes over from it" {
   set_time_limit(120s)
-  tab = with_thin_ring()
+  tab = with_glove(thin(:ring), 16_000)
   squeeze(tab)
   tab.click("Even it out")
   wait(200ms)
@@ -103,7 +85,7 @@ test "a squeeze takes over from it" {
 
 test "taking hold of the glove takes over from it" {
   set_time_limit(120s)
-  tab = with_thin_ring()
+  tab = with_glove(thin(:ring), 16_000)
   squeeze(tab)
   tab.click("Even it out")
   wait(200ms)
@@ -115,7 +97,7 @@ test "taking hold of the glove takes over from it" {
 
 test "a pointer that was already down doesn't interrupt it, by lifting or by slipping" {
   set_time_limit(120s)
-  tab = with_thin_ring()
+  tab = with_glove(thin(:ring), 16_000)
   press_at(tab, 280.0, 215.0)
   wait(2500ms)
   expect news(tab) == ring_balloon
@@ -128,7 +110,7 @@ test "a pointer that was already down doesn't interrupt it, by lifting or by sli
 
 test "a dropped glove is evened out where it lies" {
   set_time_limit(120s)
-  tab = with_thin_ring()
+  tab = with_glove(thin(:ring), 16_000)
   squeeze(tab)
   tab.click("Drop")
   wait(3s)
@@ -156,9 +138,8 @@ test "it needs no scrolling in either window, however the glove was made" {
   if each(false, true) {
     tab.click("Skip to a filled glove")
   } else {
-    dip(tab)
-    peel(tab)
-    fill_to_the_brim(tab)
+    make_glove(tab, one_coat)
+    fill_and_knot(tab, 16_000)
   }
 
   wait(200ms)

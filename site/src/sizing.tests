@@ -1,6 +1,6 @@
 // The page in windows of any size.
 import test_tabs { BoundingBox, BrowserTab, css, open_blank_tab, wait }
-import ./player { Screen, canvas, go_to, open_page, press_at, scoreboard, start_game }
+import ./player { Screen, canvas, go_to, open_page, scoreboard, start_game, tap }
 
 with test_tabs
 
@@ -29,8 +29,7 @@ test "a small, wide window has a scene in each step, and a finger to tap in the 
   start_game(tab, "7313")
   wait(1s)
   expect_a_scene(tab, height)
-  press_at(tab, 315.0, 345.0)
-  tab.pointer_up()
+  tap(tab, 315.0, 345.0)
   wait(3200ms)
   expect scoreboard(tab) == "Game 7313, Round 1 of 10, Score 1"
 }

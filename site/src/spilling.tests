@@ -1,13 +1,11 @@
 // "Spill some out", as a player uses it.
 import test_tabs { BrowserTab, css, wait }
-import ./player { fill_to_the_brim, news, shares, with_glove }
+import ./player {
+  banded, fill_and_knot, fill_for, make_glove, news, one_coat, open_page, shares, squeeze, thin,
+  total, with_glove,
+}
 
 with test_tabs
-
-fn squeeze(tab: BrowserTab) {
-  tab.click("Squeeze")
-  wait(6s)
-}
 
 fn untie_and_spill(tab: BrowserTab) {
   tab.click("Untie it")
@@ -18,7 +16,7 @@ fn untie_and_spill(tab: BrowserTab) {
 
 test "it empties the glove, with or without a balloon, and the glove can be used again" {
   set_time_limit(120s)
-  tab = with_glove("ring finger")
+  tab = with_glove(thin(:ring), 12_000)
   if each(true, false) {
     squeeze(tab)
     expect 6800 < shares(tab)[4] < 7000
@@ -27,32 +25,31 @@ test "it empties the glove, with or without a balloon, and the glove can be used
   untie_and_spill(tab)
   expect tab.texts(css(".total, .advice")) == ["0 drops", "It's empty."]
   expect tab.is_disabled("Spill some out")
-  fill_to_the_brim(tab)
+  fill_and_knot(tab, 16_000)
   squeeze(tab)
   expect news(tab) == "Look at the ring finger go!"
 }
 
 test "it leaves just what a band seals" {
   set_time_limit(120s)
-  tab = with_glove("ring finger")
+  tab = with_glove(thin(:ring), 12_000)
   squeeze(tab)
   tab.click("Band the ring finger")
   sealed = shares(tab)[4]
   untie_and_spill(tab)
-  expect tab.texts(css(".total")) == ["{sealed.with_commas()} drops"]
+  expect total(tab) == "{sealed.with_commas()} drops"
   expect tab.is_disabled("Spill some out")
   tab.click("Knot the wrist")
   wait(1s)
   expect shares(tab) == [0, 0, 0, 0, sealed, 0] and sealed > 6800
-  expect tab.attribute("Band the ring finger", "aria-pressed") == "true"
+  expect banded(tab) == [:ring]
 }
 
 test "it works when all the water is in the fingers, and stops when it's told to" {
   set_time_limit(120s)
-  tab = player.open_page()
-  player.dip(tab)
-  player.peel(tab)
-  player.fill_for(tab, 500ms)
+  tab = open_page()
+  make_glove(tab, one_coat)
+  fill_for(tab, 500ms)
   wait(2s)
   tab.click("Spill some out")
   wait(200ms)
@@ -60,5 +57,5 @@ test "it works when all the water is in the fingers, and stops when it's told to
   wait(2s)
 
   // The first of those 120 ticks only brought water to the palm.
-  expect tab.texts(css(".total")) == ["905 drops"] and tab.is_enabled("Spill some out")
+  expect total(tab) == "905 drops" and tab.is_enabled("Spill some out")
 }

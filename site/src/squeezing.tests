@@ -1,14 +1,16 @@
 import test_tabs { css, wait }
-import ./player { canvas, color_at, is_watery, move_to, news, press_at, scale, shares, with_glove }
+import ./player {
+  canvas, color_at, figures, fill_and_knot, is_watery, make_glove, move_to, news, open_page,
+  press_at, scale, shares, squeeze, thin, with_glove,
+}
 import ./rules/mold { Finger }
 
 with test_tabs
 
 test "holding the palm balloons the thin finger, which stays until it's squeezed back" {
   set_time_limit(120s)
-  tab = with_glove("ring finger")
-  expect tab.texts(css("td.strength")).join(", ")
-    == "never, 3.7 kPa, 3.9 kPa, 3.6 kPa, 2.3 kPa, 4.8 kPa"
+  tab = with_glove(thin(:ring), 12_000)
+  expect figures(tab) == "never, 3.7 kPa, 3.9 kPa, 3.6 kPa, 2.3 kPa, 4.8 kPa"
   expect news(tab) == "No finger has ballooned." and not is_watery(color_at(tab, 295.0, 385.0))
 
   press_at(tab, 280.0, 215.0)
@@ -39,7 +41,7 @@ fn drained(before: [Int], after: [Int]) -> List<Int> {
 
 test "each finger's button squeezes that finger alone, and so does a press on one" {
   set_time_limit(120s)
-  tab = with_glove("thumb")
+  tab = with_glove(thin(:thumb), 12_000)
   before = shares(tab)
   press_at(tab, 275.0, 325.0)
   wait(700ms)
@@ -54,7 +56,7 @@ test "each finger's button squeezes that finger alone, and so does a press on on
 
 test "pressing Squeeze over and over balloons the thin finger too" {
   set_time_limit(120s)
-  tab = with_glove("thumb")
+  tab = with_glove(thin(:thumb), 12_000)
   for _ in 0..8 {
     tab.click("Squeeze")
     wait(400ms)
@@ -65,7 +67,7 @@ test "pressing Squeeze over and over balloons the thin finger too" {
 
 test "a drag carries the glove, and doesn't squeeze it" {
   set_time_limit(120s)
-  tab = with_glove("ring finger")
+  tab = with_glove(thin(:ring), 12_000)
   press_at(tab, 280.0, 215.0)
   move_to(tab, 120.0, 250.0)
   wait(3s)
@@ -75,7 +77,7 @@ test "a drag carries the glove, and doesn't squeeze it" {
 
 test "an interrupted touch lets go, but a second finger lifting doesn't" {
   set_time_limit(120s)
-  tab = with_glove("thumb")
+  tab = with_glove(thin(:thumb), 12_000)
   (x, y) = (280.0 * scale(tab), 215.0 * scale(tab))
   tab.finger_down(canvas, x, y)
   tab.cancel_touch()
@@ -90,7 +92,7 @@ test "an interrupted touch lets go, but a second finger lifting doesn't" {
 
 test "a stray touch that's interrupted doesn't end the mouse's squeeze" {
   set_time_limit(120s)
-  tab = with_glove("thumb")
+  tab = with_glove(thin(:thumb), 12_000)
   press_at(tab, 280.0, 215.0)
   tab.finger_down(canvas, 430.0 * scale(tab), 215.0 * scale(tab))
   tab.cancel_touch()
@@ -100,7 +102,7 @@ test "a stray touch that's interrupted doesn't end the mouse's squeeze" {
 
 test "a dropped glove can be hung up again" {
   set_time_limit(120s)
-  tab = with_glove("thumb")
+  tab = with_glove(thin(:thumb), 12_000)
   tab.click("Drop")
   wait(1500ms)
   expect not is_watery(color_at(tab, 280.0, 215.0))
@@ -111,7 +113,7 @@ test "a dropped glove can be hung up again" {
 
 test "a trick is ticked once however often it's done, and the hint moves on" {
   set_time_limit(120s)
-  tab = with_glove("little finger")
+  tab = with_glove(thin(:little), 12_000)
   expect tab.is_visible("Tricks: 0 of 6")
   tab.click("Squeeze")
   wait(5s)
@@ -125,14 +127,10 @@ test "a trick is ticked once however often it's done, and the hint moves on" {
 
 test "half a minute after a drop, the drops have stopped changing" {
   set_time_limit(240s)
-  tab = player.open_page()
-  player.dip(tab)
-  tab.click("Soap the middle finger")
-  for _ in 0..2 { player.dip(tab) }
-  player.peel(tab)
-  player.fill_to_the_brim(tab)
-  tab.click("Squeeze")
-  wait(6s)
+  tab = open_page()
+  make_glove(tab, thin(:middle))
+  fill_and_knot(tab, 16_000)
+  squeeze(tab)
   tab.click("Drop")
   wait(30s)
   drops = shares(tab)

@@ -1,7 +1,8 @@
 // Starting a game, and going back to the player's own glove.
 import test_tabs { css, wait }
 import ./player {
-  dip, is_in_view, move_to, open_page, peel, press_at, scoreboard, start_game, with_glove,
+  dip, is_in_view, make_glove, move_to, news, one_coat, open_page, press_at, scoreboard, start_game,
+  tap, thin, total, with_glove,
 }
 
 with test_tabs
@@ -57,8 +58,7 @@ test "a mold comes back with its coats and soap, whatever was tapped and dragged
   for _ in 0..2 { dip(tab) }
   tab.click("Soap the ring finger")
   start_game(tab, "42")
-  press_at(tab, 270.0, 205.0)
-  tab.pointer_up()
+  tap(tab, 270.0, 205.0)
   press_at(tab, 280.0, 200.0)
   move_to(tab, 280.0, 450.0)
   wait(1s)
@@ -72,23 +72,22 @@ test "a mold comes back with its coats and soap, whatever was tapped and dragged
 test "a glove that was under the running faucet has the water that it had, with the faucet off" {
   set_time_limit(120s)
   tab = open_page()
-  dip(tab)
-  peel(tab)
+  make_glove(tab, one_coat)
   tab.click("Run the faucet")
   wait(2s)
   start_game(tab, "")
   wait(1s)
   tab.click("Back to my glove")
   wait(1s)
-  expect tab.texts(css(".total")) == ["6,000 drops"] and tab.is_visible("Run the faucet")
+  expect total(tab) == "6,000 drops" and tab.is_visible("Run the faucet")
 }
 
 test "starting a game lets go of the glove, whether a button or the pointer was squeezing it" {
   set_time_limit(120s)
-  tab = with_glove("thumb")
+  tab = with_glove(thin(:thumb), 12_000)
   if each(false, true) { tab.click("Squeeze") } else { press_at(tab, 280.0, 215.0) }
   tab.press_in("Which finger?", "enter")
   tab.press_in("Back to my glove", "enter")
   wait(3s)
-  expect player.news(tab) == "No finger has ballooned."
+  expect news(tab) == "No finger has ballooned."
 }
