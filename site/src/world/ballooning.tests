@@ -1,22 +1,11 @@
 // Which finger balloons, when the balloon stays, and where that stops.
 import ../rules/mold { Finger }
-import ../samples { dipped, hung }
+import ../samples { CoatCount, Coating, Plump, counts, dipped, squeezed }
 import ./plane { vec }
 import ./toy { Toy }
 
-type Coats = Int where 1 <= it <= 5
 type FewCoats = Int where 1 <= it <= 2
-type Plump = Int where 10_000 <= it <= 16_000
 type NearlyFull = Int where 14_000 <= it <= 16_000
-
-// The glove just as the Squeeze button's three seconds end.
-fn squeezed(coats: [Int], drops: Int) -> Toy {
-  var toy = hung(dipped(coats), drops)
-  expect toy.glove.balloons() == []
-  toy.squeeze(:palm, seconds: 3.0)
-  toy.advance(3.0)
-  toy
-}
 
 fn balloons_after(take toy: Toy, seconds: F64) -> List<Finger> {
   toy.advance(seconds)
@@ -29,28 +18,28 @@ fn expect_a_balloon_to_stay(toy: Toy) {
 }
 
 test "with 14,000 drops or more, a squeeze leaves a balloon on any glove" (
-  coats: [Coats; 6],
+  coats: Coating,
   drops: NearlyFull,
 ) {
   set_time_limit(120s)
-  expect_a_balloon_to_stay(squeezed(coats.map(count => Int(count)), drops))
+  expect_a_balloon_to_stay(squeezed(counts(coats), drops, seconds: 3.0))
 }
 
 test "with 10,000 drops or more, it leaves one if some finger has only one or two coats" (
-  coats: [Coats; 6],
+  coats: Coating,
   thin: Finger,
   thin_coats: FewCoats,
   drops: Plump,
 ) {
   set_time_limit(120s)
-  var thinned = coats.map(count => Int(count))
+  var thinned = counts(coats)
   thinned[Int(thin) + 1] = thin_coats
-  expect_a_balloon_to_stay(squeezed(thinned, drops))
+  expect_a_balloon_to_stay(squeezed(thinned, drops, seconds: 3.0))
 }
 
 test "a squeeze leaves a balloon on any glove, as soon as it's said to have enough water" (
-  coats: [Coats; 6],
-  fewest_coats: Coats,
+  coats: Coating,
+  fewest_coats: CoatCount,
 ) {
   set_time_limit(120s)
   thickened = coats.map(count => Int(max(count, fewest_coats)))
@@ -60,7 +49,7 @@ test "a squeeze leaves a balloon on any glove, as soon as it's said to have enou
   }
 
   expect glove.has_enough_water()
-  expect_a_balloon_to_stay(squeezed(thickened, glove.water()))
+  expect_a_balloon_to_stay(squeezed(thickened, glove.water(), seconds: 3.0))
 }
 
 // A plain model of the squeeze at which a finger goes. It's the rubber's thickness over its width,
@@ -89,36 +78,36 @@ fn close_race(winner: Int, rival: Int) -> List<Int> {
 test "thickness, width and weight decide a close race between any two fingers" {
   winner = each(0..5)
   rival = (winner + each(1..5)) % 5
-  toy = squeezed(close_race(winner, rival), 12_000)
+  toy = squeezed(close_race(winner, rival), 12_000, seconds: 3.0)
   expect toy.glove.balloons() == [Finger.all[winner]]
   expect balloons_after(toy, 10.0) == [Finger.all[winner]]
 }
 
 test "on an evenly dipped glove the middle finger goes, since it hangs lowest" {
   coats = List.filled(6, each(1..=5))
-  expect balloons_after(squeezed(coats, 12_000), 10.0) == [:middle]
+  expect balloons_after(squeezed(coats, 12_000, seconds: 3.0), 10.0) == [:middle]
 }
 
 test "a thick glove's balloon can drain by itself, and stays once the glove has 14,000 drops" {
   (coats, drops) = each(([3, 4, 4, 5, 4, 3], 12_000), ([5, 5, 5, 5, 5, 5], 10_000))
-  toy = squeezed(coats, drops)
+  toy = squeezed(coats, drops, seconds: 3.0)
   expect toy.glove.balloons().has(:thumb) and balloons_after(toy, 8.0) == []
-  expect_a_balloon_to_stay(squeezed(coats, 14_000))
+  expect_a_balloon_to_stay(squeezed(coats, 14_000, seconds: 3.0))
 }
 
 test "a floppy glove has too little water to balloon even the thinnest finger" {
-  expect squeezed([1, 1, 1, 1, 1, 1], 6000).glove.balloons() == []
+  expect squeezed([1, 1, 1, 1, 1, 1], 6000, seconds: 3.0).glove.balloons() == []
 }
 
 test "of two fingers that balloon together, one can take the other's water" {
-  toy = squeezed([1, 2, 2, 3, 3, 2], 14_000)
+  toy = squeezed([1, 2, 2, 3, 3, 2], 14_000, seconds: 3.0)
   expect toy.glove.balloons() == [:thumb, :index] and balloons_after(toy, 10.0) == [:index]
 }
 
 type Handling = wave | slap | lay_down | hold_up
 
 test "waving, slapping, laying down or holding up can drain a balloon, unless it has a band" {
-  var toy = squeezed([4, 4, 4, 4, 5, 2], 10_000)
+  var toy = squeezed([4, 4, 4, 4, 5, 2], 10_000, seconds: 3.0)
   toy.advance(6.0)
   expect balloons_after(toy, 10.0) == [:little]
   is_banded = each(false, true)

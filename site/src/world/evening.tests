@@ -1,21 +1,13 @@
 // Evening a glove out, so that it can be tried again.
 import ../rules/mold { Finger, Part }
-import ../samples { dipped, hung, thin_at }
+import ../samples { AnyDrops, Coating, counts, dipped, hung, press_squeeze, thin_at }
 import ./blob { tick }
 import ./forecast { gives_at }
 import ./plane { vec }
 import ./toy { Move, Toy }
 
-type Coats = Int where 1 <= it <= 5
-type Drops = Int where 0 <= it <= 16_000
-
 // No glove balloons more easily than this one, whose thick palm presses on thin fingers.
 fn touchiest() -> Toy { hung(dipped([5, 1, 1, 1, 1, 1]), 16_000) }
-
-fn press_squeeze(edit toy: Toy) {
-  toy.squeeze(:palm, seconds: 3.0)
-  toy.advance(6.0)
-}
 
 // Evens it out and looks at every tick of the next ten seconds. No finger may balloon, and only a
 // banded balloon may last for three seconds.
@@ -43,17 +35,17 @@ fn is_a_dead_heat(toy: Toy) -> Bool {
 }
 
 test "any glove gets its shape back, and the next squeeze does what the first one did" (
-  coats: [Coats; 6],
-  spilled: Drops,
+  coats: Coating,
+  short: AnyDrops,
 ) {
   set_time_limit(120s)
-  before = hung(dipped(coats.map(count => Int(count))), 16_000 - spilled)
+  before = hung(dipped(counts(coats)), 16_000 - short)
   var toy = copy before
-  press_squeeze(edit toy)
+  press_squeeze(edit toy, seconds: 6.0)
   first = toy.glove.balloons()
   even_out_and_watch(edit toy)
   expect_the_shape_of(before, toy)
-  press_squeeze(edit toy)
+  press_squeeze(edit toy, seconds: 6.0)
   expect toy.glove.balloons() == first or is_a_dead_heat(before)
 }
 
@@ -114,7 +106,7 @@ test "it ends a squeeze, a wave, a slap or a drag at any moment, and no balloon 
 test "a squeeze, a wave, a slap or a drag takes over, as if the glove had been let go" {
   move = each(Move.squeeze(:palm, 3.0), :perform(:wave), :perform(:slap), :drag(:palm, vec(60, 60)))
   var toy = hung(thin_at(:ring), 16_000)
-  press_squeeze(edit toy)
+  press_squeeze(edit toy, seconds: 6.0)
   toy.even_out()
   toy.advance(0.2)
   var freed = copy toy
@@ -127,11 +119,11 @@ test "a squeeze, a wave, a slap or a drag takes over, as if the glove had been l
 }
 
 test "on a glove with no balloon, it moves no more water than waiting would" (
-  coats: [Coats; 6],
-  spilled: Drops,
+  coats: Coating,
+  short: AnyDrops,
 ) {
   set_time_limit(120s)
-  var toy = hung(dipped(coats.map(count => Int(count))), 16_000 - spilled), waited = copy toy
+  var toy = hung(dipped(counts(coats)), 16_000 - short), waited = copy toy
   toy.even_out()
   for _ in 0..40 {
     toy.advance(0.1)
@@ -143,13 +135,13 @@ test "on a glove with no balloon, it moves no more water than waiting would" (
 type Step = squeeze(Part) | band(Finger)
 
 test "whatever was squeezed and banded, evening out a still glove balloons no finger" (
-  coats: [Coats; 6],
-  spilled: Drops,
+  coats: Coating,
+  short: AnyDrops,
   steps: [Step; 5],
 ) {
   set_time_limit(120s)
-  var toy = hung(dipped(coats.map(count => Int(count))), 16_000 - spilled)
-  press_squeeze(edit toy)
+  var toy = hung(dipped(counts(coats)), 16_000 - short)
+  press_squeeze(edit toy, seconds: 6.0)
   for step in steps {
     match step {
       :squeeze(part) => toy.squeeze(part, seconds: 3.0)
@@ -170,7 +162,7 @@ test "a banded balloon stays while another goes, and goes too once its band is o
   while toy.glove.balloons().is_empty() { toy.advance(tick) }
   toy.set_band(:little, true)
   sealed = toy.glove.finger(:little)
-  press_squeeze(edit toy)
+  press_squeeze(edit toy, seconds: 6.0)
   expect toy.glove.balloons() == [:middle, :little]
   even_out_and_watch(edit toy)
   expect toy.glove.balloons() == [:little] and toy.glove.finger(:little) == sealed

@@ -1,13 +1,10 @@
 // A player who does just what a trick's hint says, and takes half a second to react.
 import ../rules/chamber { brim }
 import ../rules/mold { Finger }
-import ../samples { dipped, hung }
+import ../samples { Coating, Plump, counts, dipped, hung }
 import ./plane { vec }
 import ./toy { Toy }
 import ./tricks { Trick }
-
-type Coats = Int where 1 <= it <= 5
-type Plump = Int where 10_000 <= it <= 16_000
 
 // Time is counted in hundredths of a second.
 const moment = 0.01
@@ -27,12 +24,12 @@ fn is_done_within(edit toy: Toy, trick: Trick, moments: Int) -> Bool {
   false
 }
 
-fn squeeze(edit toy: Toy, style: Style) {
+fn start_squeezing(edit toy: Toy, style: Style) {
   toy.squeeze(:palm, seconds: if style == :by_button { 3.0 } else { none })
 }
 
 fn squeeze_and_let_go(take toy: Toy, trick: Trick, style: Style) -> Bool {
-  squeeze(edit toy, style)
+  start_squeezing(edit toy, style)
   for _ in 0..600 {
     if toy.glove.balloons().is_empty() { toy.advance(moment) }
   }
@@ -45,7 +42,7 @@ fn squeeze_and_let_go(take toy: Toy, trick: Trick, style: Style) -> Bool {
 // Keeps squeezing the palm, and bands each finger a while after it balloons.
 fn squeeze_and_band(take toy: Toy, trick: Trick, style: Style, delay: Int = half_a_second) -> Bool {
   var swollen_for = [0; 5]
-  squeeze(edit toy, style)
+  start_squeezing(edit toy, style)
   for _ in 0..2000 {
     if is_done_within(edit toy, trick, 1) { return true }
     for i, finger in Finger.all {
@@ -54,7 +51,7 @@ fn squeeze_and_band(take toy: Toy, trick: Trick, style: Style, delay: Int = half
       if swollen_for[i] > 0 or toy.glove.finger(finger).is_ballooned() { swollen_for[i] += 1 }
     }
 
-    if toy.seconds_left_alone() > 0.5 { squeeze(edit toy, style) }
+    if toy.seconds_left_alone() > 0.5 { start_squeezing(edit toy, style) }
   }
 
   false
@@ -102,15 +99,15 @@ fn follow_hint(trick: Trick, coats: [Int], drops: Int, style: Style) -> Bool {
 
 test "on any glove with enough water, each trick's hint works with half a second to react" (
   trick: Trick,
-  coats: [Coats; 6],
+  coats: Coating,
   drops: Plump,
   style: Style,
 ) {
   set_time_limit(120s)
-  counts = coats.map(count => Int(count))
-  var filled = dipped(counts)
+  var filled = dipped(counts(coats))
   filled.pour_in(drops)
-  expect follow_hint(trick, counts, if filled.has_enough_water() { drops } else { 14_000 }, style)
+  enough = if filled.has_enough_water() { Int(drops) } else { 14_000 }
+  expect follow_hint(trick, counts(coats), enough, style)
 }
 
 test "two at once does need the water and the coats that its hint asks for" {

@@ -1,4 +1,4 @@
-import ../samples { dipped, hung, thin_at }
+import ../samples { dipped, hung, press_squeeze, thin_at }
 import ./toy { Toy }
 
 type Fill = Int where 100 <= it <= 16_000
@@ -17,8 +17,7 @@ fn posed(pose: Pose) -> Toy {
 
 test "a point on a balloon is the balloon, and not the finger that it hides" {
   var toy = hung(dipped([3, 3, 3, 3, 1, 3]), 10_000)
-  toy.squeeze(:palm, seconds: 3.0)
-  toy.advance(8.0)
+  press_squeeze(edit toy, seconds: 8.0)
   (hand, point) = (toy.figure(), vec(262, 290))
   expect toy.glove.balloons() == [:ring]
   expect is_inside(point, of_finger(hand, :ring)) and is_inside(point, of_finger(hand, :middle))

@@ -1,16 +1,9 @@
 // A glove that's dropped and left alone.
 import random
 import ../rules/mold { Finger }
-import ../samples { dipped, hung }
+import ../samples { squeezed }
 import ./plane { distance, vec }
 import ./toy { Toy }
-
-fn squeezed(coats: [Int], drops: Int) -> Toy {
-  var toy = hung(dipped(coats), drops)
-  toy.squeeze(:palm, seconds: 3.0)
-  toy.advance(6.0)
-  toy
-}
 
 // Waits for half a minute, and then watches for ten seconds.
 fn expect_to_lie_still(edit toy: Toy) {
@@ -26,7 +19,7 @@ fn expect_to_lie_still(edit toy: Toy) {
 }
 
 test "a full glove with a thin middle finger doesn't go on wagging its thumb" {
-  var toy = squeezed(each([3, 3, 3, 1, 3, 3], [3, 4, 2, 1, 3, 4]), 16_000)
+  var toy = squeezed(each([3, 3, 3, 1, 3, 3], [3, 4, 2, 1, 3, 4]), 16_000, seconds: 6.0)
   toy.toggle_cord()
   expect_to_lie_still(edit toy)
   expect mold.parts.sum(part => toy.glove.chamber(part).water) == 16_000
@@ -53,7 +46,7 @@ test "any glove lies still within half a minute, whatever was done before and af
   var dice = random.new(each(0..4))
   for _ in 0..100 {
     coats = List.filled_by(6, _ => 1 + dice.below(5))
-    var toy = squeezed(coats, min(1 + dice.below(32_000), 16_000))
+    var toy = squeezed(coats, min(1 + dice.below(32_000), 16_000), seconds: 6.0)
     for _ in 0..dice.below(5) { play_with(edit toy, edit dice) }
     toy.toggle_cord()
     for _ in 0..dice.below(2) { play_with(edit toy, edit dice) }
@@ -62,7 +55,7 @@ test "any glove lies still within half a minute, whatever was done before and af
 }
 
 test "a glove that has come to rest answers at once to whatever is done to it" {
-  var toy = squeezed([3, 3, 3, 1, 3, 3], 16_000)
+  var toy = squeezed([3, 3, 3, 1, 3, 3], 16_000, seconds: 6.0)
   toy.set_band(:middle, true)
   toy.toggle_cord()
   toy.advance(30.0)
@@ -84,7 +77,7 @@ test "a glove that has come to rest answers at once to whatever is done to it" {
 }
 
 test "a glove that was left hanging for long still falls when it's dropped" {
-  var toy = squeezed([3, 3, 3, 1, 3, 3], 16_000)
+  var toy = squeezed([3, 3, 3, 1, 3, 3], 16_000, seconds: 6.0)
   toy.advance(60.0)
   toy.toggle_cord()
   toy.advance(3.0)

@@ -1,5 +1,5 @@
 import ../rules/mold { Finger }
-import ../samples { dipped, hung, thin_at }
+import ../samples { dipped, hung, press_squeeze, thin_at }
 import ./plane
 
 fn shown(toy: Toy) -> List<Trick> { Trick.all.filter(trick => trick.is_shown_by(toy)) }
@@ -7,8 +7,7 @@ fn shown(toy: Toy) -> List<Trick> { Trick.all.filter(trick => trick.is_shown_by(
 test "a balloon counts as left only once it has stayed up by itself" {
   var toy = hung(thin_at(:ring), 12_000)
   expect shown(toy) == []
-  toy.squeeze(:palm, seconds: 3.0)
-  toy.advance(4.0)
+  press_squeeze(edit toy, seconds: 4.0)
   expect shown(toy) == []
   toy.advance(1.0)
   expect shown(toy) == [:leave]
@@ -18,8 +17,7 @@ test "a balloon counts as left only once it has stayed up by itself" {
 
 test "taking the band off a balloon doesn't count as leaving one" {
   var toy = hung(thin_at(:ring), 12_000)
-  toy.squeeze(:palm, seconds: 3.0)
-  toy.advance(3.0)
+  press_squeeze(edit toy, seconds: 3.0)
   toy.set_band(:ring, true)
   toy.advance(3.0)
   toy.set_band(:ring, false)
@@ -36,8 +34,7 @@ test "a balloon is never counted as left while a hand or its band has lately hel
 ) {
   set_time_limit(120s)
   var toy = hung(thin_at(:ring), 12_000)
-  toy.squeeze(:palm, seconds: 3.0)
-  toy.advance(5.0)
+  press_squeeze(edit toy, seconds: 5.0)
 
   // Each move takes one second. These count the whole seconds that have passed without help.
   var without_hands = 2, without_band = 2
