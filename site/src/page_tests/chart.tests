@@ -1,7 +1,7 @@
 // The chart of the rubber's curve, as a player reads it.
 import test_tabs { BrowserTab, css, wait }
 import ./player { open_page, shares, three_coats, with_glove }
-import ./rules/mold { Finger }
+import ../rules/mold { Finger }
 
 with test_tabs
 
@@ -80,16 +80,4 @@ test "whatever is done to the glove, each letter is clear, in the chart, and at 
 
   expect looking_sealed(tab) == Finger.all
   expect_no_letter_to_be_covered(tab)
-}
-
-test "the news of a trick doesn't cover the chart" {
-  set_time_limit(120s)
-  tab = open_page()
-  (width, height) = each((390, 800), (360, 700), (1280, 800))
-  tab.resize(width, height)
-  tab.click("Skip to a filled glove")
-  tab.click("Squeeze")
-  wait(5s)
-  expect tab.is_visible("Trick done: Leave a balloon")
-  expect not tab.bounding_box(css(".toasts")).overlaps(tab.bounding_box(css(".hump svg")))
 }

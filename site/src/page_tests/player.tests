@@ -1,6 +1,6 @@
 // What a player does on the page, for the page tests. Points are in the scene's millimeters.
 import test_tabs { BrowserTab, TestColor, css, open_tab, wait }
-import ./rules/mold { Finger }
+import ../rules/mold { Finger }
 
 pub const canvas = css("canvas")
 

@@ -1,9 +1,10 @@
+// Putting bands on and taking them off.
 import test_tabs { BrowserTab, css, wait }
 import ./player {
   banded, color_at, fill_for, make_glove, move_to, news, one_coat, open_page, press_at, shares, tap,
   thin, with_glove,
 }
-import ./rules/mold { Finger }
+import ../rules/mold { Finger }
 
 with test_tabs
 

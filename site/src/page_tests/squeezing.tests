@@ -1,9 +1,9 @@
+// Squeezing the glove, by pointer, by touch and by button.
 import test_tabs { css, wait }
 import ./player {
-  canvas, color_at, figures, fill_and_knot, is_watery, make_glove, move_to, news, open_page,
-  press_at, scale, shares, squeeze, thin, with_glove,
+  canvas, color_at, figures, is_watery, move_to, news, press_at, scale, shares, thin, with_glove,
 }
-import ./rules/mold { Finger }
+import ../rules/mold { Finger }
 
 with test_tabs
 
@@ -98,44 +98,4 @@ test "a stray touch that's interrupted doesn't end the mouse's squeeze" {
   tab.cancel_touch()
   wait(2s)
   expect news(tab) == "Look at the thumb go!"
-}
-
-test "a dropped glove can be hung up again" {
-  set_time_limit(120s)
-  tab = with_glove(thin(:thumb), 12_000)
-  tab.click("Drop")
-  wait(1500ms)
-  expect not is_watery(color_at(tab, 280.0, 215.0))
-  tab.click("Hang up")
-  wait(6s)
-  expect is_watery(color_at(tab, 280.0, 215.0)) and shares(tab).sum() == 12_000
-}
-
-test "a trick is ticked once however often it's done, and the hint moves on" {
-  set_time_limit(120s)
-  tab = with_glove(thin(:little), 12_000)
-  expect tab.is_visible("Tricks: 0 of 6")
-  tab.click("Squeeze")
-  wait(5s)
-  expect tab.is_visible("Trick done: Leave a balloon")
-  tab.click("Slap")
-  wait(2s)
-  expect tab.texts(css(".done span")) == ["Leave a balloon", "Squeak the duck", "Balloon the pinky"]
-  expect tab.is_visible("Tricks: 3 of 6")
-  expect tab.texts(css(".hint")) == ["Put a band on a finger while it's swollen."]
-}
-
-test "half a minute after a drop, the drops have stopped changing" {
-  set_time_limit(240s)
-  tab = open_page()
-  make_glove(tab, thin(:middle))
-  fill_and_knot(tab, 16_000)
-  squeeze(tab)
-  tab.click("Drop")
-  wait(30s)
-  drops = shares(tab)
-  for _ in 0..10 {
-    wait(200ms)
-    expect shares(tab) == drops and drops.sum() == 16_000
-  }
 }

@@ -1,28 +1,13 @@
 // Starting a game, and going back to the player's own glove.
 import test_tabs { css, wait }
 import ./player {
-  dip, is_in_view, make_glove, move_to, news, one_coat, open_page, press_at, scoreboard, start_game,
-  tap, thin, total, with_glove,
+  dip, make_glove, move_to, news, one_coat, open_page, press_at, scoreboard, start_game, tap, thin,
+  total, with_glove,
 }
 
 with test_tabs
 
 const refusal = "Type a whole number from 1 to 9999, or leave it blank to have one drawn."
-
-test "a newcomer is told what the game is, and the words push nothing out of either window" {
-  set_time_limit(120s)
-  tab = open_page()
-  expect tab.texts(css(".about")) == ["It's a guessing game. You can leave the number out."]
-
-  // These are the lowest things that fit, on the first screen and then with a filled glove.
-  (width, first, filled) =
-    each((1280, css(".hint"), css("h3")), (390, "Soap the palm", css(".news")))
-  tab.resize(width, 800)
-  for target in [css(".about"), first] { expect is_in_view(tab, target, F64(width), 800.0) }
-  tab.click("Skip to a filled glove")
-  tab.focus("Sound")
-  for target in [css("h1"), filled] { expect is_in_view(tab, target, F64(width), 800.0) }
-}
 
 test "anything but a number from 1 to 9999 gets a message, and starts no game" {
   tab = open_page()

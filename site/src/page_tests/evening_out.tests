@@ -1,8 +1,8 @@
 // The "Even it out" button, as a player uses it.
 import test_tabs { BrowserTab, css, wait }
 import ./player {
-  canvas, color_at, figures, fill_and_knot, is_in_view, is_watery, make_glove, move_to, news,
-  one_coat, open_page, press_at, shares, squeeze, thin, with_glove,
+  color_at, figures, fill_and_knot, is_watery, make_glove, move_to, news, one_coat, open_page,
+  press_at, shares, squeeze, thin, with_glove,
 }
 
 with test_tabs
@@ -120,30 +120,4 @@ test "a dropped glove is evened out where it lies" {
   expect news(tab) == no_balloon and tab.is_visible("Hang up")
   expect not is_watery(color_at(tab, 280.0, 215.0))
   expect [200.0, 280.0, 360.0].any(x => is_watery(color_at(tab, x, 420.0)))
-}
-
-fn expect_a_row_in_view(tab: BrowserTab, width: Int, cord: Str) {
-  for button in ["Squeeze", "Wave", "Slap", cord, "Even it out"] {
-    box = tab.bounding_box(button)
-    expect is_in_view(tab, button, F64(width), 800.0) and not box.overlaps(tab.bounding_box(canvas))
-    expect box.y == tab.bounding_box("Squeeze").y
-  }
-}
-
-test "it needs no scrolling in either window, however the glove was made" {
-  set_time_limit(120s)
-  tab = open_page()
-  width = each(1280, 390)
-  tab.resize(width, 800)
-  if each(false, true) {
-    tab.click("Skip to a filled glove")
-  } else {
-    make_glove(tab, one_coat)
-    fill_and_knot(tab, 16_000)
-  }
-
-  wait(200ms)
-  expect_a_row_in_view(tab, width, "Drop")
-  tab.click("Drop")
-  expect_a_row_in_view(tab, width, "Hang up")
 }

@@ -1,8 +1,8 @@
 // Whole games.
 import test_tabs { BrowserTab, css }
 import ./player { call, first_with_no_band, open_page, scoreboard, start_game }
-import ./rules/mold { Finger }
-import ./world/puzzle { deal, ranked }
+import ../rules/mold { Finger }
+import ../world/puzzle { deal, ranked }
 
 with test_tabs
 

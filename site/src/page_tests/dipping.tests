@@ -1,3 +1,4 @@
+// Dipping and soaping the mold, and peeling the glove off.
 import test_tabs { BrowserTab, css, wait }
 import ./player { canvas, color_at, dip, move_to, open_page, press_at, scale }
 
@@ -40,4 +41,22 @@ test "a tap soaps a finger, but an interrupted one doesn't" {
   tab.finger_down(canvas, x, y)
   tab.finger_up()
   expect soaped(tab) == ["Middle finger"]
+}
+
+test "the latex is the color that was chosen" {
+  tab = open_page()
+  tab.click("Violet")
+  dip(tab)
+  palm = color_at(tab, 300.0, 110.0)
+  expect palm.b > palm.r > palm.g + 50
+}
+
+test "a mold with a bare finger can't be peeled" {
+  tab = open_page()
+  tab.click("Soap the thumb")
+  dip(tab)
+  expect tab.is_disabled("Peel it off")
+  tab.click("Soap the thumb")
+  dip(tab)
+  expect tab.is_enabled("Peel it off")
 }

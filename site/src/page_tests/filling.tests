@@ -1,19 +1,10 @@
+// Filling the glove at the faucet, and knotting it.
 import test_tabs { BrowserTab, css, wait }
-import ./player { color_at, dip, fill_for, is_watery, make_glove, news, one_coat, open_page, tap }
+import ./player { color_at, fill_for, is_watery, make_glove, news, one_coat, open_page, tap }
 
 with test_tabs
 
 fn reading(tab: BrowserTab) -> List<Text> { tab.texts(css(".total, .advice")) }
-
-test "a mold with a bare finger can't be peeled" {
-  tab = open_page()
-  tab.click("Soap the thumb")
-  dip(tab)
-  expect tab.is_disabled("Peel it off")
-  tab.click("Soap the thumb")
-  dip(tab)
-  expect tab.is_enabled("Peel it off")
-}
 
 test "the faucet gives 3,000 drops a second until the brim, and the water shows" {
   set_time_limit(120s)

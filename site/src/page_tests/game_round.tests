@@ -4,9 +4,9 @@ import ./player {
   banded, call, color_at, figures, is_watery, move_to, news, open_page, press_at, scoreboard,
   shares, skip_rounds, start_game, tap, three_coats, verdict, with_glove,
 }
-import ./rules/mold { Finger }
-import ./world/puzzle { Puzzle }
-import ./world/trial { Trial }
+import ../rules/mold { Finger }
+import ../world/puzzle { Puzzle }
+import ../world/trial { Trial }
 
 with test_tabs
 
