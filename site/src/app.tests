@@ -1,6 +1,6 @@
 // The page as a whole. Its other tests are in page_tests, in a file for each subject.
 import test_tabs { css, wait }
-import ./page_tests/player { call, news, open_page, shares, start_game }
+import ./page_tests/player { call, coats_shown, news, open_page, shares, start_game }
 
 with test_tabs
 
@@ -15,7 +15,7 @@ test "a ready-made glove balloons at its first squeeze, and a new one starts fro
   wait(5s)
   expect shares(tab).sum() == 14_000 and shares(tab)[1..].count(drops => drops > 3000) == 1
   tab.click("Dip a new glove")
-  expect tab.texts(css(".coats span")) == ["bare", "bare", "bare", "bare", "bare", "bare"]
+  expect coats_shown(tab) == "bare, bare, bare, bare, bare, bare"
 }
 
 test "it survives being used at random" {

@@ -1,8 +1,8 @@
 // Starting a game, and going back to the player's own glove.
 import test_tabs { css, wait }
 import ./player {
-  dip, make_glove, move_to, news, one_coat, open_page, press_at, scoreboard, start_game, tap, thin,
-  total, with_glove,
+  coats_shown, dip, make_glove, move_to, news, one_coat, open_page, press_at, scoreboard,
+  start_game, tap, thin, total, with_glove,
 }
 
 with test_tabs
@@ -50,7 +50,7 @@ test "a mold comes back with its coats and soap, whatever was tapped and dragged
   tab.pointer_up()
   tab.click("Back to my glove")
   wait(1s)
-  expect tab.texts(css(".coats span")) == List.filled(6, Text("2 coats"))
+  expect coats_shown(tab) == "2 coats, 2 coats, 2 coats, 2 coats, 2 coats, 2 coats"
   expect tab.texts(css(".coats [aria-pressed=true] strong")) == ["Ring finger"]
 }
 

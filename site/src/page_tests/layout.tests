@@ -270,3 +270,22 @@ test "a wrong verdict is red and a right one green, each with its own mark, and 
   tab.click("Next glove")
   expect verdict_color(tab) == "background-color: transparent;" and tab.count(mark) == 0
 }
+
+test "a keyboard plays a whole game in the smallest window, and its summary fits" {
+  set_time_limit(300s)
+  tab = open_page()
+  tab.resize(320, 200)
+  tab.type("Game number", "42")
+  tab.press("enter")
+  for round in 0..10 {
+    tab_to(tab, if round < 8 { "Call the thumb" } else { "Call the index finger" })
+    tab.press("enter")
+    wait(3200ms)
+    tab.press("enter")
+  }
+
+  expect tab.is_visible("You scored 3 of 10") and tab.bounding_box(canvas).width == 160.0
+  expect not tab.overflows_horizontally(css("html"))
+  expect tab.count(css(".panel table")) == 1
+  expect not tab.overflows_horizontally(css(".panel, .panel div, .panel table"))
+}

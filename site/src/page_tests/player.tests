@@ -110,6 +110,9 @@ pub fn squeeze(tab: BrowserTab) {
 
 pub fn is_watery(color: TestColor) -> Bool { color.b > color.r and color.b > 190 }
 
+// What the mold's buttons say, from the palm.
+pub fn coats_shown(tab: BrowserTab) -> Text { tab.texts(css(".coats span")).join(", ") }
+
 // The drops in the palm, and then in each finger from the thumb.
 pub fn shares(tab: BrowserTab) -> List<Int> {
   tab.texts(css(".share")).map(text => text.replace(",", "").to_int() else panic("it's no number"))

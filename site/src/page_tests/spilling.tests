@@ -1,9 +1,10 @@
 // "Spill some out", as a player uses it.
 import test_tabs { BrowserTab, css, wait }
 import ./player {
-  banded, fill_and_knot, fill_for, make_glove, news, one_coat, open_page, shares, squeeze, thin,
-  total, with_glove,
+  banded, figures, fill, fill_and_knot, fill_for, make_glove, news, one_coat, open_page, shares,
+  squeeze, start_game, thin, total, with_glove,
 }
+import ../rules/mold { Finger }
 
 with test_tabs
 
@@ -58,4 +59,66 @@ test "it works when all the water is in the fingers, and stops when it's told to
 
   // The first of those 120 ticks only brought water to the palm.
   expect total(tab) == "905 drops" and tab.is_enabled("Spill some out")
+}
+
+test "knotting the wrist stops it, and untying doesn't start it again" {
+  set_time_limit(120s)
+  tab = open_page()
+  make_glove(tab, thin(:ring))
+  fill(tab, 16_000)
+  tab.click("Spill some out")
+  wait(1s)
+  tab.click("Knot the wrist")
+  wait(3s)
+  expect tab.is_visible("13,000 drops, knotted in") and shares(tab).sum() == 13_000
+  squeeze(tab)
+  expect news(tab) == "Look at the ring finger go!"
+  tab.click("Untie it")
+  wait(3s)
+  expect total(tab) == "13,000 drops" and tab.is_visible("Spill some out")
+}
+
+// An open glove that had 12,000 drops a second ago, and is still spilling.
+fn left_spilling() -> BrowserTab {
+  tab = open_page()
+  make_glove(tab, one_coat)
+  fill(tab, 12_000)
+  tab.click("Spill some out")
+  wait(1s)
+  expect total(tab) == "9,000 drops" and tab.is_visible("Stop spilling")
+  tab
+}
+
+test "running the faucet stops it" {
+  set_time_limit(120s)
+  tab = left_spilling()
+  tab.click("Run the faucet")
+  expect tab.is_visible("Spill some out")
+  wait(2s)
+  expect total(tab) == "15,000 drops"
+}
+
+test "starting a game stops it" {
+  set_time_limit(120s)
+  tab = left_spilling()
+  start_game(tab, " 0042 ")
+  expect tab.is_visible("Game 42")
+  tab.click("Back to my glove")
+  wait(2s)
+  expect total(tab) == "9,000 drops" and tab.is_visible("Spill some out")
+}
+
+test "with all five fingers banded, a squeeze moves nothing and only the palm spills" {
+  set_time_limit(120s)
+  tab = open_page()
+  tab.click("Skip to a filled glove")
+  wait(3s)
+  for finger in Finger.all { tab.click("Band the {finger.label}") }
+  expect figures(tab) == "never, sealed, sealed, sealed, sealed, sealed"
+  drops = shares(tab)
+  squeeze(tab)
+  expect shares(tab) == drops and news(tab) == "No finger has ballooned."
+  untie_and_spill(tab)
+  expect total(tab) == "{drops[1..].sum().with_commas()} drops"
+  expect tab.is_disabled("Spill some out")
 }

@@ -1,7 +1,8 @@
 // Squeezing the glove, by pointer, by touch and by button.
 import test_tabs { css, wait }
 import ./player {
-  canvas, color_at, figures, is_watery, move_to, news, press_at, scale, shares, thin, with_glove,
+  canvas, coats_shown, color_at, dip, figures, fill_and_knot, is_watery, move_to, news, open_page,
+  press_at, scale, shares, squeeze, thin, with_glove,
 }
 import ../rules/mold { Finger }
 
@@ -98,4 +99,26 @@ test "a stray touch that's interrupted doesn't end the mouse's squeeze" {
   tab.cancel_touch()
   wait(2s)
   expect news(tab) == "Look at the thumb go!"
+}
+
+// README.md's example is this test, press for press.
+test "a soaped ring finger has the lowest figure at the brim, and takes about 7,000 drops" {
+  set_time_limit(120s)
+  tab = with_glove(thin(:ring), 16_000)
+  expect figures(tab) == "never, 3.7 kPa, 3.8 kPa, 3.5 kPa, 2.2 kPa, 4.7 kPa"
+  squeeze(tab)
+  expect news(tab) == "Look at the ring finger go!" and 6900 < shares(tab)[4] < 7100
+}
+
+test "six dips give five coats, and the middle finger of that glove balloons" {
+  set_time_limit(120s)
+  tab = open_page()
+  for _ in 0..6 { dip(tab) }
+  expect coats_shown(tab) == "5 coats, 5 coats, 5 coats, 5 coats, 5 coats, 5 coats"
+  tab.click("Peel it off")
+  wait(1500ms)
+  fill_and_knot(tab, 16_000)
+  expect figures(tab) == "never, 5.2 kPa, 5.5 kPa, 5.1 kPa, 5.8 kPa, 6.7 kPa"
+  squeeze(tab)
+  expect news(tab) == "Look at the middle finger go!"
 }
