@@ -1,4 +1,6 @@
 // A glove in the kitchen. This joins the water's rules to the body's motion, and to the player.
+part toy/tick_proofs, toy/fairness_proofs, toy/evening_out_proofs, toy/spilling_proofs
+
 import ../rules/chamber { Chamber, Push, hardest_push }
 import ../rules/glove { Glove }
 import ../rules/mold { Finger, Part }
@@ -180,13 +182,6 @@ fn Toy.take_hold(edit self, hold: Hold) {
 }
 
 pub fn Toy.advance(edit self, seconds: F64) {
-  // However the glove is squeezed, swung or poured on, nothing gets past its knot or a band.
-  claim @glove.wrist == old @glove.wrist
-  claim if @glove.is_knotted() { @glove.water() == old @glove.water() }
-  claim every i, before in old @glove.fingers {
-    if before.is_banded { @glove.fingers[i] == before }
-  }
-
   // A panic here would end the loop of frames, and freeze the scene for good.
   claim never panics
 
@@ -317,215 +312,4 @@ fn Toy.support(self) -> Vec {
   if not @is_hung or stretch < 0.0 { return plane.zero }
   upward = (hook - cuff.position).normalize_or_zero()
   upward * (min(stretch, 150.0) * 42_000.0 - cuff.velocity.dot(upward) * 2200.0)
-}
-
-// A squeeze that bears on a finger, which is either on the palm or on the finger itself.
-spec data Squeeze { is_on_palm: Bool, effort: Effort, seconds_held: F64, ends_after: F64? }
-
-// Evening out has to feel how swollen a finger is, and how hard it and the palm push back.
-spec data Evening { palm: Chamber, finger: Chamber, seconds_held: F64 }
-
-// Spilling has to feel how hard they push back too, and whether the palm has run short.
-spec data Spill { palm: Chamber, finger: Chamber }
-
-// All that the push on a finger may depend on. Its measurements would give away which it is, so
-// nothing but evening out and spilling gets them.
-spec data Load {
-  offset_from_palm: Vec,
-  felt_gravity: Vec,
-  squeeze: Squeeze?,
-  evening: Evening?,
-  spill: Spill?,
-}
-
-// All that a finger's water may depend on. Nothing here says which finger it is.
-spec data Situation {
-  finger: Chamber,
-  palm: Chamber,
-  load: Load,
-  // These decide what the faucet does to the palm.
-  wrist: glove.Wrist,
-  water: Int,
-  loose_water: Int,
-  pouring: Pouring,
-  peeled: F64,
-  faucet_swing: F64,
-}
-
-spec fn Toy.situation(self, finger: Finger) -> Situation {
-  Situation {
-    finger: @glove.fingers[Int(finger)],
-    palm: @glove.palm,
-    load: @load(finger),
-    wrist: @glove.wrist,
-    water: @glove.water(),
-    loose_water: @glove.loose_water(),
-    pouring: @pouring,
-    peeled: @peeled,
-    faucet_swing: @faucet_swing,
-  }
-}
-
-spec fn Toy.load(self, finger: Finger) -> Load {
-  Load {
-    offset_from_palm: @body.bulbs[Int(finger)].position - @body.palm.position,
-    felt_gravity: @body.felt_gravity,
-    squeeze: @squeeze_felt_by(finger),
-    evening: @evening_felt_by(finger),
-    spill: @spill_felt_by(finger),
-  }
-}
-
-spec fn Toy.spill_felt_by(self, finger: Finger) -> Spill? {
-  if @pouring != :emptying { return none }
-  Spill { palm: @glove.palm, finger: @glove.fingers[Int(finger)] }
-}
-
-spec fn Toy.evening_felt_by(self, finger: Finger) -> Evening? {
-  if @hold is not :evening_out { return none }
-  Evening { palm: @glove.palm, finger: @glove.fingers[Int(finger)], seconds_held: @seconds_held }
-}
-
-spec fn Toy.squeeze_felt_by(self, finger: Finger) -> Squeeze? {
-  :squeezing(grip, ends_after) = @hold else return none
-  is_on_palm = grip.part == :palm
-  if not is_on_palm and grip.part != :finger(finger) { return none }
-  Squeeze { is_on_palm, effort: grip.effort(), seconds_held: @seconds_held, ends_after }
-}
-
-// Any two fingers in the same situation, on one toy or two, have the same water a tick later.
-pub proof fn has_no_favorite_finger(one: Toy, here: Finger, other: Toy, there: Finger) {
-  require identical(one.situation(here), other.situation(there))
-  claim stepped(one).glove.fingers[Int(here)] == stepped(other).glove.fingers[Int(there)]
-
-  the_faucet_is_fair(one, here, other, there)
-  the_tongs_are_fair(after_faucet(one), here, after_faucet(other), there)
-  the_pushes_are_fair(after_hands(after_faucet(one)), here, after_hands(after_faucet(other)), there)
-  a_tick_follows_the_law(one, here)
-  a_tick_follows_the_law(other, there)
-}
-
-proof fn the_faucet_is_fair(one: Toy, here: Finger, other: Toy, there: Finger) {
-  require identical(one.situation(here), other.situation(there))
-  claim identical(after_faucet(one).situation(here), after_faucet(other).situation(there))
-}
-
-proof fn the_tongs_are_fair(one: Toy, here: Finger, other: Toy, there: Finger) {
-  require identical(one.situation(here), other.situation(there))
-  claim identical(after_hands(one).situation(here), after_hands(other).situation(there))
-}
-
-// Two fingers under the same load get the same push. Unless they're being evened out or spilled,
-// that's so whatever their rubber and their water.
-pub proof fn the_pushes_are_fair(one: Toy, here: Finger, other: Toy, there: Finger) {
-  require identical(one.load(here), other.load(there))
-  claim one.push_on(here) == other.push_on(there)
-}
-
-// No two fingers of a real glove have the same measurements, so this compares any two. In each
-// tick, the one that's under more pressure gains at least as much, unless the other has run dry.
-pub proof fn only_pressure_decides(toy: Toy, ahead: Finger, behind: Finger) {
-  require not toy.glove.finger(ahead).is_banded and not toy.glove.finger(behind).is_banded
-  require net_push(toy, ahead) >= net_push(toy, behind)
-  claim gain(toy, ahead) >= gain(toy, behind) or stepped(toy).glove.finger(behind).water == 0
-
-  spec ready = after_hands(after_faucet(toy))
-  a_tick_follows_the_law(toy, ahead)
-  a_tick_follows_the_law(toy, behind)
-  chamber.only_pressure_decides(
-    ready.glove.palm,
-    toy.glove.finger(ahead),
-    ready.push_on(ahead),
-    toy.glove.finger(behind),
-    ready.push_on(behind),
-  )
-}
-
-// However the glove is swinging, no finger balloons in a tick of evening out, and every balloon
-// with no band shrinks. It loses just 9 drops, so it neither stalls nor jumps.
-pub proof fn evening_out_only_shrinks_balloons(toy: Toy, finger: Finger) {
-  require toy.hold is :evening_out and stepped(toy).hold is :evening_out
-
-  spec before = toy.glove.finger(finger)
-  claim if not before.is_ballooned() { not stepped(toy).glove.finger(finger).is_ballooned() }
-  claim if before.is_ballooned() and not before.is_banded {
-    gain(toy, finger) <= -9 and if before.pressure() <= 100_000 { gain(toy, finger) == -9 }
-  }
-
-  spec ready = after_hands(after_faucet(toy))
-  prove ready.hold is :evening_out and ready.glove.finger(finger) == before
-  prove stepped(toy).glove.finger(finger).room() == before.room()
-  a_tick_follows_the_law(toy, finger)
-  chamber.evening_only_shrinks_balloons(ready.glove.palm, before, ready.squeeze_and_weight(finger))
-}
-
-// Spilling neither stops nor stalls while there's water that no band seals. Each tick spills five
-// drops of the palm's, and leaves five there for the next, or else all that's left.
-pub proof fn spilling_goes_on(toy: Toy) {
-  require toy.pouring == :emptying and not toy.glove.is_knotted() and toy.hold is :free
-  require after_faucet(toy).faucet_swing >= 1.0
-
-  spec after = stepped(toy)
-  claim if unsealed(toy.glove) > 0 { after.pouring == :emptying }
-  claim after.glove.water() == toy.glove.water() - min(toy.glove.palm.water, 5)
-  claim after.glove.palm.water >= min(unsealed(after.glove), 5)
-
-  if after.pouring == :emptying {
-    spilling_is_steady(toy, :thumb)
-    spilling_is_steady(toy, :index)
-    spilling_is_steady(toy, :middle)
-    spilling_is_steady(toy, :ring)
-    spilling_is_steady(toy, :little)
-  }
-}
-
-// While the glove is spilled, no finger swells, and none loses more than five drops in a tick.
-pub proof fn spilling_is_steady(toy: Toy, finger: Finger) {
-  require stepped(toy).pouring == :emptying and toy.hold is :free
-
-  spec before = toy.glove.finger(finger)
-  claim gain(toy, finger) <= 0 and if before.pressure() <= 100_000 { gain(toy, finger) >= -5 }
-  claim if after_faucet(toy).glove.palm.water < 5 and not before.is_banded {
-    gain(toy, finger) <= -min(before.water, 5)
-  }
-
-  spec ready = after_hands(after_faucet(toy))
-  a_tick_follows_the_law(toy, finger)
-  chamber.spilling_drains_steadily(ready.glove.palm, before, ready.squeeze_and_weight(finger))
-}
-
-spec fn unsealed(glove: Glove) -> Int {
-  glove.water() - glove.fingers.sum(finger => if finger.is_banded { finger.water } else { 0 })
-}
-
-proof fn a_tick_follows_the_law(toy: Toy, finger: Finger) {
-  spec ready = after_hands(after_faucet(toy))
-  spec drops = chamber.inflow(ready.glove.palm, toy.glove.finger(finger), ready.push_on(finger))
-  claim gain(toy, finger) == drops
-}
-
-// The push on a finger in the coming tick, less what its own rubber pushes back.
-spec fn net_push(toy: Toy, finger: Finger) -> Int {
-  after_hands(after_faucet(toy)).push_on(finger) - toy.glove.finger(finger).pressure()
-}
-
-spec fn gain(toy: Toy, finger: Finger) -> Int {
-  stepped(toy).glove.finger(finger).water - toy.glove.finger(finger).water
-}
-
-// A claim can't call a method that edits, so these run a step, or a piece of one, on a copy.
-fn stepped(take toy: Toy) -> Toy {
-  toy.step()
-  toy
-}
-
-fn after_faucet(take toy: Toy) -> Toy {
-  toy.change_scenery()
-  toy.run_faucet()
-  toy
-}
-
-fn after_hands(take toy: Toy) -> Toy {
-  toy.move_hands()
-  toy
 }
