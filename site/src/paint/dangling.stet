@@ -4,7 +4,8 @@ import ../rules/mold { Part }
 import ../world/body { fullness }
 import ../world/figure { Figure }
 import ../world/plane { Vec, distance, turn, vec }
-import ../world/toy { Toy, cord_length, hook }
+import ../world/supports { cord_length, hook }
+import ../world/toy { Toy }
 import ./bands
 import ./dipping
 import ./duck
@@ -29,7 +30,7 @@ pub fn paint(pen: Pen, toy: Toy, latex: Latex, carried_band: Vec?, time: F64) {
   bands.paint_worn(pen, hand)
   duck.paint(pen, toy.duck)
   for part in mold.parts { tongs.paint_pads(pen, hand, part, toy.pinch(part)) }
-  if toy.faucet_swing > 0.0 { faucet.paint(pen, toy) }
+  if toy.faucet.swing > 0.0 { faucet.paint(pen, toy) }
   kitchen.paint_counter(pen)
   if carried_band is some(place) { bands.paint_carried(pen, hand, place) }
 }

@@ -19,12 +19,12 @@ const pipe: List<Vec> = [
 
 pub fn paint(pen: Pen, toy: Toy) {
   pen.save()
-  pen.translate(-320.0 * (1.0 - toy.faucet_swing).powi(2), 0)
+  pen.translate(-320.0 * (1.0 - toy.faucet.swing).powi(2), 0)
   curve(pen, pipe.map(point => point + vec(13, 10)), 22.0, kitchen.shade)
   paint_steel(pen, pipe, 22.0)
   box(pen, spout + vec(-15, -4), vec(30, 17), "#7d949c", rounding: 4.0)
   box(pen, spout + vec(-9, -2), vec(5, 13), white(0.7), rounding: 2.0)
-  lever_end = if toy.pouring == :filling { vec(138, 338) } else { vec(156, 390) }
+  lever_end = if toy.faucet.pouring == :filling { vec(138, 338) } else { vec(156, 390) }
   paint_steel(pen, [vec(90, 396), lever_end], 11.0)
   disk(pen, lever_end, 11.0, "#2ea6dd")
   disk(pen, lever_end + vec(-3, -4), 3.0, white(0.7))
@@ -39,9 +39,9 @@ pub fn paint_steel(pen: Pen, points: [Vec], width: F64) {
 }
 
 pub fn paint_stream(pen: Pen, toy: Toy, time: F64) {
-  if toy.faucet_swing < 1.0 { return }
+  if toy.faucet.swing < 1.0 { return }
   cuff = toy.body.cuff.position
-  match toy.pouring {
+  match toy.faucet.pouring {
     :filling => paint_jet(pen, cuff, time)
     :emptying => paint_spill(pen, cuff, time)
     :stopped => {}

@@ -4,11 +4,12 @@ import ../paint/skin { Latex }
 import ../rules/mold { Finger, Part }
 import ../world/bench { Bench }
 import ../world/commotion { Commotion }
+import ../world/faucet { Pouring }
 import ../world/figure { Figure }
 import ../world/plane { Vec }
 import ../world/puzzle { GameNumber }
 import ../world/stunt { Stunt }
-import ../world/toy { Move, Pouring, Toy, button_squeeze_seconds }
+import ../world/toy { Move, Toy, button_squeeze_seconds }
 import ../world/tricks { Trick }
 import ./keeper
 import ./referee
@@ -117,7 +118,7 @@ pub fn peel() { keeper.peel(@workbench.mold) }
 
 // Starts pouring this way, or stops if it already is.
 pub fn toggle_pouring(pouring: Pouring) {
-  handle(:pour(if keeper.toy?.pouring == pouring { :stopped } else { pouring }))
+  handle(:pour(if keeper.toy?.faucet.pouring == pouring { :stopped } else { pouring }))
 }
 
 pub fn start_squeezing(part: Part) { handle(:squeeze(part, none)) }

@@ -20,14 +20,14 @@ fn advice(drops: Int, has_enough: Bool) -> Str {
 
 fn toggle_spilling() {
   // The button stays put, but the rest of a double press on "Stop spilling" would spill it all.
-  if keeper.toy?.pouring == :emptying { presses.close_spot() }
+  if keeper.toy?.faucet.pouring == :emptying { presses.close_spot() }
   workshop.toggle_pouring(:emptying)
 }
 
 pub view FillPanel() {
   live drops = keeper.toy?.glove.water() else 0
   live has_enough = keeper.toy?.glove.has_enough_water() else false
-  live pouring = keeper.toy?.pouring else :stopped
+  live pouring = keeper.toy?.faucet.pouring else :stopped
 
   <section class="stack">
     <hgroup>

@@ -1,6 +1,7 @@
 // Notices the moments that deserve a noise, and keeps each one while its word is on the screen.
 import ../rules/glove { Glove }
 import ../rules/mold { Finger }
+import ./duck
 import ./plane { Vec }
 import ./toy { Toy }
 
@@ -39,7 +40,7 @@ fn knocks(toy: Toy) -> List<Outburst> {
     if blob.impact > slapping_speed { found.push(Outburst { noise: :slap, place: blob.position }) }
   }
 
-  if toy.is_duck_knocked() {
+  if duck.is_knocked(toy.duck) {
     found.push(Outburst { noise: :squeak, place: toy.duck.position })
   }
 

@@ -1,7 +1,7 @@
 // A glove that's dropped and left alone.
 import random
 import ../rules/mold { Finger }
-import ../samples { squeezed }
+import ../samples { dipped, hung, squeezed }
 import ./plane { distance, vec }
 import ./toy { Toy }
 
@@ -82,4 +82,16 @@ test "a glove that was left hanging for long still falls when it's dropped" {
   toy.toggle_cord()
   toy.advance(3.0)
   expect toy.figure().palm.center.y > 350.0
+}
+
+test "the duck stops with a glove that's stuck fast, and moves again once the glove is freed" {
+  var toy = hung(dipped([3, 3, 3, 1, 3, 3]), 16_000)
+  toy.toggle_cord()
+  toy.advance(14.1)
+  stopped = toy.duck
+  toy.advance(5.0)
+  expect toy.duck == stopped
+  toy.perform(:slap)
+  toy.advance(1.0)
+  expect distance(toy.duck.position, stopped.position) > 10.0
 }

@@ -25,5 +25,5 @@ test "any glove spills all that no band seals within ten seconds, and no finger 
   }
 
   expect toy.glove.fingers.map(finger => finger.water) == sealed
-  expect toy.glove.palm.water == 0 and toy.pouring == :stopped
+  expect toy.glove.palm.water == 0 and toy.faucet.pouring == :stopped
 }

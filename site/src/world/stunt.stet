@@ -1,8 +1,16 @@
 // Moves that a button makes the glove do. Each drags it along a path, as a player could.
 import ../rules/mold { Part }
-import ./plane { Vec, center_line, progress, vec }
+import ./blob { Blob }
+import ./plane { Vec, center_line, limit, progress, vec }
 
 pub data Pull { part: Part, to: Vec }
+
+pub fn Pull.act_on(self, edit held: Blob) {
+  // A fingertip is held more gently, or it would stretch across the kitchen.
+  stiffness = if @part == :palm { 260_000.0 } else { 100_000.0 }
+  spring = limit(@to - held.position, 90.0) * stiffness
+  held.force += spring - held.velocity * (300.0 * held.mass.sqrt())
+}
 
 pub table Stunt | seconds: F64 {
   wave          | 2.6

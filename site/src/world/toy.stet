@@ -4,39 +4,24 @@ part toy/tick_proofs, toy/fairness_proofs, toy/evening_out_proofs, toy/spilling_
 import ../rules/chamber { Chamber, Push, hardest_push }
 import ../rules/glove { Glove }
 import ../rules/mold { Finger, Part }
-import ./bench
-import ./blob { Blob, collide, tick }
+import ./blob { Blob, tick }
 import ./body { Body }
+import ./duck
+import ./faucet { Faucet, Pouring }
 import ./figure { Figure }
 import ./forecast { gives_at }
 import ./grip { Effort, Grip }
-import ./plane { Vec, center_line, limit, vec }
+import ./plane { Vec, vec }
+import ./sticking { Sticking }
 import ./stunt { Pull, Stunt }
+import ./supports
 
-const on_mold = vec(center_line, bench.raised)
 const peeling_seconds = 1.0
-
-// An open cuff is held here, under the faucet.
-pub const under_faucet = vec(center_line, 138)
-
-// A knotted glove hangs on an elastic cord from here, which is just out of sight.
-pub const hook = vec(center_line, -20)
-pub const cord_length = 80.0
-
-const faucet_drops_a_tick = 5
-
-pub type Pouring = stopped | filling | emptying
 
 pub const button_squeeze_seconds = 3.0
 
 // Evening out lasts this long even once the balloons are gone, while any swinging dies down.
 const evening_seconds = 3.0
-
-// Rubber that's left lying sticks to the counter, a little from the first of these seconds and fast
-// from the second. Most gloves are still by then. In the rest, water firms a finger up, which lifts
-// it and drains it again, and ordinary friction never catches up with that.
-const sticks_from = 8.0
-const stuck_from = 14.0
 
 pub type Move =
   | pour(Pouring)
@@ -57,19 +42,17 @@ type Hold =
 
 pub type Toy {
   pub readonly glove: Glove,
-  pub readonly body: Body = Body(on_mold),
-  pub readonly pouring: Pouring = :stopped,
-  pub readonly duck: Blob = Blob { position: vec(450, 429), mass: 130.0, radius: 27.0 },
+  pub readonly body: Body = Body(supports.on_mold),
+  pub readonly faucet: Faucet = Faucet(),
+  pub readonly duck: Blob = duck.at_first,
   pub readonly is_hung: Bool = true,
-  // These say how far the glove is off its mold, and how far the faucet has swung in, from 0 to 1.
+  // This is how far the glove is off its mold, from 0 to 1.
   pub readonly peeled: F64 = 0.0,
-  pub readonly faucet_swing: F64 = 0.0,
   // This is how far the tongs have closed on each part, which trails the grip so as to look smooth.
   pinches: List<F64> = List.filled(6, 0.0),
   hold: Hold = :free,
   seconds_held: F64 = 0.0,
-  // This is how long it has been both dropped and left alone.
-  seconds_lying: F64 = 0.0,
+  sticking: Sticking = Sticking(),
   unspent_time: F64 = 0.0,
 }
   claim @pinches.size == 6
@@ -107,20 +90,18 @@ pub fn Toy.figure(self) -> Figure {
 
 pub fn Toy.pinch(self, part: Part) -> F64 { @pinches[part.number()] }
 
-pub fn Toy.is_duck_knocked(self) -> Bool { @duck.strain_rate.length() > 2.5 }
-
 pub fn Toy.seconds_left_alone(self) -> F64 {
   if @hold is :free { @seconds_held } else { 0.0 }
 }
 
 pub fn Toy.pour(edit self, pouring: Pouring) {
-  if not @glove.is_knotted() { @pouring = pouring }
+  if not @glove.is_knotted() { @faucet.pour(pouring) }
 }
 
 pub fn Toy.knot(edit self) {
   claim @glove.is_retied(old @glove, :knotted(old @glove.water()))
 
-  @pouring = :stopped
+  @faucet.pour(:stopped)
   @glove.knot()
 }
 
@@ -201,23 +182,18 @@ fn Toy.step(edit self) {
   @move_hands()
   @move_water()
   @trail_pinches()
-  @move_body()
+  @sticking.step(@is_hung, @seconds_left_alone())
+
+  // The duck stops with a glove that's stuck fast, or its bumps would pile up in the body.
+  if not @sticking.is_fast() { @move_body_and_duck() }
 }
 
 fn Toy.change_scenery(edit self) {
   @peeled = min(@peeled + tick / peeling_seconds, 1.0)
-  speed = if @peeled > 0.7 and not @glove.is_knotted() { 2.5 } else { -2.5 }
-  @faucet_swing = (@faucet_swing + speed * tick).clamp(0.0, 1.0)
+  @faucet.swing_round(is_needed: @peeled > 0.7 and not @glove.is_knotted())
 }
 
-fn Toy.run_faucet(edit self) {
-  if @faucet_swing < 1.0 { return }
-  match @pouring {
-    :filling if @glove.water() < chamber.brim => @glove.pour_in(faucet_drops_a_tick)
-    :emptying if @glove.loose_water() > 0 => @glove.pour_out(chamber.spilling_pace)
-    else => @pouring = :stopped
-  }
-}
+fn Toy.run_faucet(edit self) { @faucet.run(edit @glove) }
 
 fn Toy.grip(self) -> Grip? {
   if @hold is :squeezing(grip, _) { grip } else { none }
@@ -262,7 +238,7 @@ fn Toy.push_on(self, finger: Finger) -> Push {
   push = @squeeze_and_weight(finger)
   if @hold is :evening_out {
     chamber.evened(@glove.palm, @glove.finger(finger), push)
-  } else if @pouring == :emptying {
+  } else if @faucet.pouring == :emptying {
     chamber.spilled(@glove.palm, @glove.finger(finger), push)
   } else {
     push
@@ -274,42 +250,18 @@ fn Toy.move_water(edit self) {
   @glove.flow(pushes)
 }
 
-fn Toy.move_body(edit self) {
+fn Toy.move_body_and_duck(edit self) {
   claim identical(@glove, old @glove)
 
-  @seconds_lying = if @is_hung { 0.0 } else { min(@seconds_lying + tick, @seconds_left_alone()) }
-  if @seconds_lying >= stuck_from { return }
-  @body.slow_down(plane.progress(@seconds_lying, sticks_from, stuck_from).powi(2))
+  @body.slow_down(@sticking.share_lost())
   @body.cuff.force += @support()
-  if @pull() is some(pull) {
-    edit held = @body.blob(pull.part)
-
-    // A fingertip is held more gently, or it would stretch across the kitchen.
-    stiffness = if pull.part == :palm { 260_000.0 } else { 100_000.0 }
-    spring = limit(pull.to - held.position, 90.0) * stiffness
-    held.force += spring - held.velocity * (300.0 * held.mass.sqrt())
-  }
-
-  @bump_duck()
+  if @pull() is some(pull) { pull.act_on(edit @body.blob(pull.part)) }
+  duck.step(edit @duck, edit @body)
   @body.step(@glove)
-}
-
-fn Toy.bump_duck(edit self) {
-  for part in mold.parts { collide(edit @body.blob(part), edit @duck) }
-  @duck.stay_in_kitchen()
-  @duck.step()
 }
 
 // The force that holds up the cuff.
 fn Toy.support(self) -> Vec {
-  cuff = @body.cuff
-  if not @glove.is_knotted() {
-    place = on_mold.mix(under_faucet, @peeled.powi(3))
-    return limit(place - cuff.position, 12.0) * 600_000.0 - cuff.velocity * 7000.0
-  }
-
-  stretch = plane.distance(cuff.position, hook) - cord_length
-  if not @is_hung or stretch < 0.0 { return plane.zero }
-  upward = (hook - cuff.position).normalize_or_zero()
-  upward * (min(stretch, 150.0) * 42_000.0 - cuff.velocity.dot(upward) * 2200.0)
+  if not @glove.is_knotted() { return supports.pull_of_clothespins(@body.cuff, @peeled) }
+  if @is_hung { supports.pull_of_cord(@body.cuff) } else { plane.zero }
 }

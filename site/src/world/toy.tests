@@ -1,4 +1,5 @@
 import ../samples { dipped, hung, thin_at }
+import ./plane { center_line }
 
 fn squeeze_and_rest(edit toy: Toy, part: Part) {
   toy.squeeze(part)
@@ -96,7 +97,7 @@ test "the faucet stops at the brim" {
   var toy = Toy(thin_at(:ring))
   toy.pour(:filling)
   toy.advance(7.0)
-  expect toy.glove.water() == 16_000 and toy.pouring == :stopped
+  expect toy.glove.water() == 16_000 and toy.faucet.pouring == :stopped
 }
 
 test "a fuller glove hangs lower" {
@@ -131,7 +132,7 @@ test "a dropped glove that's untied and knotted again goes back on its cord" {
   toy.advance(2.0)
   toy.untie()
   toy.advance(2.0)
-  expect plane.distance(toy.body.cuff.position, under_faucet) < 10.0
+  expect plane.distance(toy.body.cuff.position, supports.under_faucet) < 10.0
   toy.knot()
   toy.advance(3.0)
   expect toy.body.cuff.position.y < 150.0 and toy.glove.water() == 12_000

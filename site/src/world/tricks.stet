@@ -1,4 +1,5 @@
 // Things for a player to try with a knotted glove.
+import ./duck
 import ./toy { Toy }
 
 // The last two hints name a glove, since on others the first balloons can take too much water.
@@ -18,7 +19,7 @@ pub fn Trick.is_shown_by(self, toy: Toy) -> Bool {
   match self {
     :leave => banded < balloons.size and toy.seconds_left_alone() > 1.5
     :seal => banded > 0
-    :duck => toy.is_duck_knocked()
+    :duck => duck.is_knocked(toy.duck)
     :little => balloons.has(:little)
     :pair => balloons.size >= 2
     :trio => balloons.size >= 3

@@ -29,9 +29,8 @@ spec data Situation {
   wrist: glove.Wrist,
   water: Int,
   loose_water: Int,
-  pouring: Pouring,
+  faucet: Faucet,
   peeled: F64,
-  faucet_swing: F64,
 }
 
 spec fn Toy.situation(self, finger: Finger) -> Situation {
@@ -42,9 +41,8 @@ spec fn Toy.situation(self, finger: Finger) -> Situation {
     wrist: @glove.wrist,
     water: @glove.water(),
     loose_water: @glove.loose_water(),
-    pouring: @pouring,
+    faucet: @faucet,
     peeled: @peeled,
-    faucet_swing: @faucet_swing,
   }
 }
 
@@ -59,7 +57,7 @@ spec fn Toy.load(self, finger: Finger) -> Load {
 }
 
 spec fn Toy.spill_felt_by(self, finger: Finger) -> Spill? {
-  if @pouring != :emptying { return none }
+  if @faucet.pouring != :emptying { return none }
   Spill { palm: @glove.palm, finger: @glove.fingers[Int(finger)] }
 }
 
