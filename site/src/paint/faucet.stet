@@ -43,7 +43,7 @@ pub fn paint_stream(pen: Pen, toy: Toy, time: F64) {
   cuff = toy.body.cuff.position
   match toy.faucet.pouring {
     :filling => paint_jet(pen, cuff, time)
-    :emptying => paint_spill(pen, cuff, time)
+    :spilling => paint_spill(pen, cuff, time)
     :stopped => {}
   }
 }

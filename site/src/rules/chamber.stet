@@ -5,14 +5,7 @@ import ./rubber { Microns, Millimeters }
 const cubic_millimeters_a_drop = 64
 
 // A difference of this many pascals moves one drop in each tick.
-const drag = 60
-
-// Evening out moves this many drops in a tick. That's slow enough to watch, and would still take
-// all of a full glove's water out of one finger within three seconds.
-const evening_pace = 9
-
-// Spilling takes this many drops from the palm in a tick.
-pub const spilling_pace = 5
+pub const drag = 60
 
 // Any more than this runs over the cuff, so no one part can hold more either.
 pub const brim = 16_000
@@ -77,47 +70,6 @@ pub fn inflow(palm: Chamber, finger: Chamber, push: Push) -> Int {
 
   // Each finger may take a fifth of the palm at most, so that none goes short by being asked last.
   wanted.clamp(-finger.water, palm.water / 5)
-}
-
-// What a push on a finger becomes while the glove is evened out. A finger that's past the hump is
-// pressed just enough to drain at a steady pace, and from there its own rubber does the rest.
-pub fn evened(palm: Chamber, finger: Chamber, push: Push) -> Push {
-  // This is the push at which no water would move.
-  balance = finger.pressure() - palm.pressure()
-  most = evening_pace * drag
-  lead = if finger.fullness() > rubber.hump { -most } else { (push - balance).clamp(-most, most) }
-  (balance + lead).clamp(-hardest_push, hardest_push)
-}
-
-// What a push on a finger becomes while the glove is spilled. Once the palm runs short, each finger
-// is pressed just enough to keep up the pace by itself. None takes water in, and none goes faster,
-// as a balloon's own rubber would make it on the way back over the hump.
-pub fn spilled(palm: Chamber, finger: Chamber, push: Push) -> Push {
-  balance = finger.pressure() - palm.pressure()
-  most = spilling_pace * drag
-  lead = if palm.water < spilling_pace { -most } else { (push - balance).clamp(-most, 0) }
-  (balance + lead).clamp(-hardest_push, hardest_push)
-}
-
-// However hard the push was, a finger that's spilled neither swells nor jumps, and it makes up what
-// the palm lacks.
-pub proof fn spilling_drains_steadily(palm: Chamber, finger: Chamber, push: Push) {
-  require palm.pressure() <= 50_000
-
-  spec drops = inflow(palm, finger, spilled(palm, finger, push))
-  claim drops <= 0 and if finger.pressure() <= 100_000 { drops >= -5 }
-  claim if palm.water < 5 and not finger.is_banded { drops <= -min(finger.water, 5) }
-}
-
-// However hard the push was, a finger that's evened out doesn't balloon, and a balloon shrinks.
-pub proof fn evening_only_shrinks_balloons(palm: Chamber, finger: Chamber, push: Push) {
-  require palm.pressure() <= 50_000
-
-  spec drops = inflow(palm, finger, evened(palm, finger, push))
-  claim if not finger.is_ballooned() { 2 * (finger.water + drops) < 7 * finger.room() }
-  claim if finger.is_ballooned() and not finger.is_banded {
-    drops <= -9 and if finger.pressure() <= 100_000 { drops == -9 }
-  }
 }
 
 // Of two fingers that are equally full and equally pushed, the one that is thinner and wider fills

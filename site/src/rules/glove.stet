@@ -121,7 +121,7 @@ pub fn Glove.pour_in(edit self, drops: Size) {
   @palm.water += min(drops, brim - @water())
 }
 
-pub fn Glove.pour_out(edit self, drops: Size) {
+pub fn Glove.spill(edit self, drops: Size) {
   claim if old @is_knotted() { identical(self, old self) }
   claim if not old @is_knotted() { @palm.water == max(old @palm.water - drops, 0) }
   claim @fingers == old @fingers and @wrist == old @wrist

@@ -28,7 +28,7 @@ test "whichever finger is thin balloons alone, and stays so at a push that didn'
   expect glove.balloons() == [thin]
 }
 
-type Step = pour_in(u16) | pour_out(u16) | band(Finger, Bool) | flow(i16, i16, i16, i16, i16)
+type Step = pour_in(u16) | spill(u16) | band(Finger, Bool) | flow(i16, i16, i16, i16, i16)
 
 test "nothing gets past the knot or a band" (steps: List<Step>) {
   var glove = dipped([1, 1, 2, 3, 4, 5])
@@ -39,7 +39,7 @@ test "nothing gets past the knot or a band" (steps: List<Step>) {
     before = glove
     match step {
       :pour_in(drops) => glove.pour_in(drops)
-      :pour_out(drops) => glove.pour_out(drops)
+      :spill(drops) => glove.spill(drops)
       :band(finger, is_on) => glove.set_band(finger, is_on)
       :flow(a, b, c, d, e) => glove.flow([a, b, c, d, e])
     }

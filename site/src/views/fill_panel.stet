@@ -20,8 +20,8 @@ fn advice(drops: Int, has_enough: Bool) -> Str {
 
 fn toggle_spilling() {
   // The button stays put, but the rest of a double press on "Stop spilling" would spill it all.
-  if keeper.toy?.faucet.pouring == :emptying { presses.close_spot() }
-  workshop.toggle_pouring(:emptying)
+  if keeper.toy?.faucet.pouring == :spilling { presses.close_spot() }
+  workshop.toggle_pouring(:spilling)
 }
 
 pub view FillPanel() {
@@ -56,7 +56,7 @@ pub view FillPanel() {
         disabled={(keeper.toy?.glove.loose_water() else 0) == 0}
         on.click={toggle_spilling()}
       >
-        if @pouring == :emptying { "Stop spilling" } else { "Spill some out" }
+        if @pouring == :spilling { "Stop spilling" } else { "Spill some out" }
       </button>
       <NewGloveButton/>
     </div>

@@ -1,11 +1,10 @@
 // The faucet, where an open glove is filled and spilled.
 import ../rules/chamber
 import ../rules/glove { Glove }
+import ../rules/pace
 import ./blob { tick }
 
-const drops_a_tick = 5
-
-pub type Pouring = stopped | filling | emptying
+pub type Pouring = stopped | filling | spilling
 
 pub type Faucet {
   pub readonly pouring: Pouring = :stopped,
@@ -26,8 +25,8 @@ pub fn Faucet.swing_round(edit self, is_needed: Bool) {
 pub fn Faucet.run(edit self, edit glove: Glove) {
   if @swing < 1.0 { return }
   match @pouring {
-    :filling if glove.water() < chamber.brim => glove.pour_in(drops_a_tick)
-    :emptying if glove.loose_water() > 0 => glove.pour_out(chamber.spilling_pace)
+    :filling if glove.water() < chamber.brim => glove.pour_in(pace.filling)
+    :spilling if glove.loose_water() > 0 => glove.spill(pace.spilling)
     else => @pouring = :stopped
   }
 }

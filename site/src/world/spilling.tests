@@ -17,7 +17,7 @@ test "any glove spills all that no band seals within ten seconds, and no finger 
   toy.advance(3.0)
   sealed = toy.glove.fingers.map(finger => if finger.is_banded { finger.water } else { 0 })
   toy.untie()
-  toy.pour(:emptying)
+  toy.pour(:spilling)
   for _ in 0..6000 {
     before = toy.glove.fingers
     toy.advance(tick)

@@ -5,6 +5,7 @@ part toy/tick_proofs, toy/fairness_proofs, toy/evening_out_proofs, toy/spilling_
 import ../rules/chamber { Chamber, Push, hardest_push }
 import ../rules/glove { Glove }
 import ../rules/mold { Finger, Part }
+import ../rules/pace
 import ./blob { Blob, tick }
 import ./body { Body }
 import ./duck
@@ -133,9 +134,9 @@ fn Toy.squeeze_and_weight(self, finger: Finger) -> Push {
 fn Toy.push_on(self, finger: Finger) -> Push {
   push = @squeeze_and_weight(finger)
   if @hold is :evening_out {
-    chamber.evened(@glove.palm, @glove.finger(finger), push)
-  } else if @faucet.pouring == :emptying {
-    chamber.spilled(@glove.palm, @glove.finger(finger), push)
+    pace.evened(@glove.palm, @glove.finger(finger), push)
+  } else if @faucet.pouring == :spilling {
+    pace.spilled(@glove.palm, @glove.finger(finger), push)
   } else {
     push
   }

@@ -151,7 +151,7 @@ test "a banded balloon outlasts untying, spilling, refilling and a new knot" {
   toy.set_band(:ring, true)
   balloon = toy.glove.finger(:ring)
   toy.untie()
-  toy.pour(:emptying)
+  toy.pour(:spilling)
   toy.advance(10.0)
   expect toy.glove.finger(:ring) == balloon and toy.glove.water() == balloon.water
   toy.pour(:filling)

@@ -16,5 +16,5 @@ pub proof fn evening_out_only_shrinks_balloons(toy: Toy, finger: Finger) {
   prove ready.hold is :evening_out and ready.glove.finger(finger) == before
   prove stepped(toy).glove.finger(finger).room() == before.room()
   a_tick_follows_the_law(toy, finger)
-  chamber.evening_only_shrinks_balloons(ready.glove.palm, before, ready.squeeze_and_weight(finger))
+  pace.evening_only_shrinks_balloons(ready.glove.palm, before, ready.squeeze_and_weight(finger))
 }

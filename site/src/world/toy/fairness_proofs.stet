@@ -4,21 +4,13 @@ part of toy
 // A squeeze that bears on a finger, which is either on the palm or on the finger itself.
 spec data Squeeze { is_on_palm: Bool, effort: Effort, seconds_held: F64, ends_after: F64? }
 
-// Evening out has to feel how swollen a finger is, and how hard it and the palm push back.
-spec data Evening { palm: Chamber, finger: Chamber, seconds_held: F64 }
-
-// Spilling has to feel how hard they push back too, and whether the palm has run short.
-spec data Spill { palm: Chamber, finger: Chamber }
+// Evening out and spilling each hold a finger to a pace. For that they have to feel how much water
+// it and the palm have, and how hard they push back.
+spec data Pacing { palm: Chamber, finger: Chamber, seconds_evened: F64?, is_spilled: Bool }
 
 // All that the push on a finger may depend on. Its measurements would give away which it is, so
 // nothing but evening out and spilling gets them.
-spec data Load {
-  offset_from_palm: Vec,
-  felt_gravity: Vec,
-  squeeze: Squeeze?,
-  evening: Evening?,
-  spill: Spill?,
-}
+spec data Load { offset_from_palm: Vec, felt_gravity: Vec, squeeze: Squeeze?, pacing: Pacing? }
 
 // All that a finger's water may depend on. Nothing here says which finger it is.
 spec data Situation {
@@ -51,19 +43,15 @@ spec fn Toy.load(self, finger: Finger) -> Load {
     offset_from_palm: @body.bulbs[Int(finger)].position - @body.palm.position,
     felt_gravity: @body.felt_gravity,
     squeeze: @squeeze_felt_by(finger),
-    evening: @evening_felt_by(finger),
-    spill: @spill_felt_by(finger),
+    pacing: @pacing_felt_by(finger),
   }
 }
 
-spec fn Toy.spill_felt_by(self, finger: Finger) -> Spill? {
-  if @faucet.pouring != :emptying { return none }
-  Spill { palm: @glove.palm, finger: @glove.fingers[Int(finger)] }
-}
-
-spec fn Toy.evening_felt_by(self, finger: Finger) -> Evening? {
-  if @hold is not :evening_out { return none }
-  Evening { palm: @glove.palm, finger: @glove.fingers[Int(finger)], seconds_held: @seconds_held }
+spec fn Toy.pacing_felt_by(self, finger: Finger) -> Pacing? {
+  seconds_evened = if @hold is :evening_out { some(@seconds_held) } else { none }
+  is_spilled = @faucet.pouring == :spilling
+  if seconds_evened is none and not is_spilled { return none }
+  Pacing { palm: @glove.palm, finger: @glove.fingers[Int(finger)], seconds_evened, is_spilled }
 }
 
 spec fn Toy.squeeze_felt_by(self, finger: Finger) -> Squeeze? {
