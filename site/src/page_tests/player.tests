@@ -119,7 +119,7 @@ pub fn shares(tab: BrowserTab) -> List<Int> {
 }
 
 // The "Gives at" column, from the palm.
-pub fn figures(tab: BrowserTab) -> Text { tab.texts(css("td.strength")).join(", ") }
+pub fn figures(tab: BrowserTab) -> Text { tab.texts(css("td.gives-at")).join(", ") }
 
 // The fingers whose Band buttons are down.
 pub fn banded(tab: BrowserTab) -> List<Finger> {

@@ -4,8 +4,8 @@ import ./player {
   banded, canvas, fill_and_knot, is_in_view, make_glove, news, one_coat, open_page, shares, thin,
   with_glove,
 }
-import ../world/tricks { Trick }
 import ../rules/mold { Finger }
+import ../world/tricks { Trick }
 
 with test_tabs
 

@@ -1,9 +1,9 @@
 // Rubber bands: on their peg, on the way to a finger, and around one.
 import browser
 import ../rules/mold { Finger }
-import ../world/figure { Figure }
 import ../world/outline
 import ../world/plane { Vec, turn, vec }
+import ../world/pose { Pose }
 import ./skin { white }
 import ./strokes { Pen, curve, disk, oval, stroke, words }
 
@@ -17,7 +17,7 @@ pub fn paint_peg(pen: Pen) {
   words(pen, "bands", peg + vec(0, 42), 12.0, white(0.8))
 }
 
-pub fn paint_carried(pen: Pen, hand: Figure, place: Vec) {
+pub fn paint_carried(pen: Pen, hand: Pose, place: Vec) {
   if outline.part_at(hand, place) is some(:finger(finger)) {
     curve(pen, outline.of_finger(hand, finger), 3.0, white(1.0))
   }
@@ -25,7 +25,7 @@ pub fn paint_carried(pen: Pen, hand: Figure, place: Vec) {
   paint_loop(pen, place, 1.3)
 }
 
-pub fn paint_worn(pen: Pen, hand: Figure) {
+pub fn paint_worn(pen: Pen, hand: Pose) {
   for finger in Finger.all {
     if not hand.bulb(finger).is_banded { continue }
     cut = outline.section(hand, finger, outline.band_place)

@@ -1,9 +1,9 @@
 // The scene once there's a glove, first under the faucet and then on its cord.
 import browser
 import ../rules/mold { Part }
-import ../world/body { fullness }
-import ../world/figure { Figure }
+import ../world/body { fill_ratio }
 import ../world/plane { Vec, distance, turn, vec }
+import ../world/pose { Pose }
 import ../world/supports { cord_length, hook }
 import ../world/toy { Toy }
 import ./bands
@@ -19,7 +19,7 @@ import ./water
 const cord_color = "#f4e6c8"
 
 pub fn paint(pen: Pen, toy: Toy, latex: Latex, carried_band: Vec?, time: F64) {
-  hand = toy.figure()
+  hand = toy.pose()
   kitchen.paint_wall(pen)
   if toy.glove.is_knotted() { bands.paint_peg(pen) }
   skin.paint_shadow(pen, hand)
@@ -35,7 +35,7 @@ pub fn paint(pen: Pen, toy: Toy, latex: Latex, carried_band: Vec?, time: F64) {
   if carried_band is some(place) { bands.paint_carried(pen, hand, place) }
 }
 
-fn paint_glove(pen: Pen, toy: Toy, hand: Figure, latex: Latex, time: F64) {
+fn paint_glove(pen: Pen, toy: Toy, hand: Pose, latex: Latex, time: F64) {
   bunched = latex.tint(170.0)
   if toy.glove.is_knotted() and toy.is_hung { paint_cord(pen, hand) }
   skin.paint(
@@ -59,7 +59,7 @@ fn paint_glove(pen: Pen, toy: Toy, hand: Figure, latex: Latex, time: F64) {
 // Rubber thins as it stretches.
 fn wall_microns(toy: Toy, part: Part) -> F64 {
   chamber = toy.glove.chamber(part)
-  F64(chamber.thickness) / max(fullness(chamber), 1.0).pow(0.1)
+  F64(chamber.thickness) / max(fill_ratio(chamber), 1.0).pow(0.1)
 }
 
 // A wall is drawn far thicker than life, so that the thin parts can be told from the thick.
@@ -69,12 +69,12 @@ fn paint_wall(pen: Pen, edges: [List<Vec>], microns: F64, latex: Latex) {
   stroke(pen, microns * 0.06, latex.tint(microns).css())
 }
 
-fn paint_cord(pen: Pen, hand: Figure) {
+fn paint_cord(pen: Pen, hand: Pose) {
   stretch = max(distance(hook, hand.cuff) / cord_length, 1.0)
   curve(pen, [hook, hand.cuff], 4.5 / stretch.sqrt(), cord_color)
 }
 
-fn paint_knot(pen: Pen, hand: Figure, tint: Tint) {
+fn paint_knot(pen: Pen, hand: Pose, tint: Tint) {
   pen.save()
   pen.translate(hand.cuff.x, hand.cuff.y)
   pen.rotate(hand.palm.angle)
@@ -90,14 +90,14 @@ fn paint_knot(pen: Pen, hand: Figure, tint: Tint) {
   pen.restore()
 }
 
-fn paint_cuff(pen: Pen, hand: Figure, tint: Tint) {
+fn paint_cuff(pen: Pen, hand: Pose, tint: Tint) {
   across = turn(vec(hand.cuff_radius, 0), hand.palm.angle)
   curve(pen, [hand.cuff - across, hand.cuff + across], 9.0, tint.shadow().css())
   stroke(pen, 7.0, tint.css())
   stroke(pen, 1.5, white(0.4))
 }
 
-fn paint_clothespins(pen: Pen, hand: Figure) {
+fn paint_clothespins(pen: Pen, hand: Pose) {
   for side in [-1.0, 1.0] {
     pin = hand.cuff + vec(side * 26.0, -20)
     curve(pen, [pin, vec(pin.x + side * 40.0, -5)], 1.5, cord_color)

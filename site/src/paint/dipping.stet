@@ -2,9 +2,9 @@
 import browser
 import ../rules/mold { Coats, Part }
 import ../world/bench { Bench, latex_level }
-import ../world/figure { Figure }
 import ../world/outline
 import ../world/plane { Vec, center_line, counter_top, turn, vec }
+import ../world/pose { Pose }
 import ./kitchen
 import ./skin { Latex, Tint, white }
 import ./strokes { Pen, box, disk, fade, oval, scatter, stroke, words }
@@ -15,7 +15,7 @@ const vat_width = 264.0
 const vat_rim = latex_level - 16.0
 
 pub fn paint(pen: Pen, bench: Bench, latex: Latex, time: F64) {
-  hand = bench.figure()
+  hand = bench.pose()
   kitchen.paint_wall(pen)
   box(pen, vec(vat_left + 13.0, vat_rim + 10.0), vec(vat_width, 220), kitchen.shade, rounding: 8.0)
   skin.paint_shadow(pen, hand)
@@ -37,7 +37,7 @@ pub fn paint(pen: Pen, bench: Bench, latex: Latex, time: F64) {
 
 // The bare mold lifts away and the vat sinks, as `peeled` goes from 0 to 1.
 pub fn paint_leaving(pen: Pen, latex: Latex, peeled: F64, time: F64) {
-  hand = figure.at_rest(vec(center_line, bench.raised - 260.0 * peeled.powi(2)), 0.0)
+  hand = pose.at_rest(vec(center_line, bench.raised - 260.0 * peeled.powi(2)), 0.0)
   skin.paint(pen, hand, _ => porcelain, (_, _) => {})
   paint_handle(pen, hand.cuff)
   pen.save()
@@ -63,7 +63,7 @@ fn paint_count(pen: Pen, center: Vec, coats: Coats) {
   words(pen, "{coats}", center + vec(0, 0.5), 10.0, "white")
 }
 
-fn paint_suds(pen: Pen, hand: Figure, part: Part, time: F64) {
+fn paint_suds(pen: Pen, hand: Pose, part: Part, time: F64) {
   for i in 0..if part == :palm { 60 } else { 22 } {
     seed = part.number() * 200 + i * 3
     (center, spread) = match part {
@@ -80,7 +80,7 @@ fn paint_suds(pen: Pen, hand: Figure, part: Part, time: F64) {
 fn paint_drips(pen: Pen, bench: Bench, latex: Latex, time: F64) {
   for finger in mold.Finger.all {
     if bench.mold.coats(:finger(finger)) == 0 { continue }
-    bulb = bench.figure().bulb(finger)
+    bulb = bench.pose().bulb(finger)
     fall = (time * 1.5 + scatter(Int(finger) + 1)).floor_mod(1.0).powi(3) * 110.0
     drip = bulb.center + vec(0, bulb.radius + fall)
     if drip.y < latex_level {

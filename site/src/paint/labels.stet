@@ -1,7 +1,7 @@
 // Each finger's coats and width, just beyond its tip, on a glove that's waiting for a call.
 import ../rules/mold { Finger }
-import ../world/figure { Figure }
 import ../world/plane { vec }
+import ../world/pose { Pose }
 import ../world/puzzle { Puzzle }
 import ./skin { white }
 import ./strokes { Pen, box, words }
@@ -17,7 +17,7 @@ table shift(finger: Finger) -> plane.Vec {
   :little => vec(42, 18)
 }
 
-pub fn paint(pen: Pen, hand: Figure, puzzle: Puzzle) {
+pub fn paint(pen: Pen, hand: Pose, puzzle: Puzzle) {
   for finger in Finger.all {
     center = hand.bulb(finger).center + shift(finger)
     coats = puzzle.coats[Int(finger)].with_noun("coat", "coats")

@@ -1,9 +1,9 @@
-// Paints a figure so that it looks round and glossy, whether it's the mold or the glove.
+// Paints a hand so that it looks round and glossy, whether it's the mold or the glove.
 import browser
 import ../rules/mold { Part }
-import ../world/figure { Figure }
 import ../world/outline
 import ../world/plane { Vec, progress, vec }
+import ../world/pose { Pose }
 import ./kitchen
 import ./strokes { Pen, curve, fade, oval, stroke, trace_curve }
 
@@ -28,7 +28,7 @@ pub fn Latex.tint(self, microns: F64) -> Tint {
   Tint { hue: @hue + 4.0 - 16.0 * depth, saturation: 96.0, lightness: 86.0 - 40.0 * depth }
 }
 
-pub fn paint_shadow(pen: Pen, hand: Figure) {
+pub fn paint_shadow(pen: Pen, hand: Pose) {
   pen.begin_path()
   trace_curve(pen, outline.of_hand(hand).map(point => point + vec(13, 10)))
   pen.fill_style = kitchen.shade
@@ -37,7 +37,7 @@ pub fn paint_shadow(pen: Pen, hand: Figure) {
 
 // Paints the palm and then each finger, with the fattest in front. `paint_inside` can add to a part
 // before it's shaded. It's given the part's edges, and can't paint outside them.
-pub fn paint(pen: Pen, hand: Figure, tint: fn(Part) -> Tint, paint_inside: fn(Part, [List<Vec>])) {
+pub fn paint(pen: Pen, hand: Pose, tint: fn(Part) -> Tint, paint_inside: fn(Part, [List<Vec>])) {
   // Without this undercoat, the wall would show through the hairline between two parts.
   pen.begin_path()
   trace_curve(pen, outline.of_hand(hand))
@@ -72,7 +72,7 @@ pub fn paint(pen: Pen, hand: Figure, tint: fn(Part) -> Tint, paint_inside: fn(Pa
 }
 
 // A part has no edge where it joins another.
-fn shape_and_edges(hand: Figure, part: Part) -> (List<Vec>, List<List<Vec>>) {
+fn shape_and_edges(hand: Pose, part: Part) -> (List<Vec>, List<List<Vec>>) {
   :finger(finger) = part else return (outline.of_palm(hand), outline.palm_edges(hand))
   edge = outline.of_finger(hand, finger)
   (edge, [edge])
@@ -84,12 +84,12 @@ pub fn trace_edges(pen: Pen, edges: [List<Vec>]) {
 }
 
 // A finger's color fades in from the palm's, so that the hand looks like one piece.
-fn blend(pen: Pen, hand: Figure, part: Part, palm: Tint, own: Tint) -> CanvasGradient {
+fn blend(pen: Pen, hand: Pose, part: Part, palm: Tint, own: Tint) -> CanvasGradient {
   root = if part is :finger(finger) { hand.palm.root(finger) } else { hand.cuff }
   fade(pen, root, palm.css(), root.mix(hand.center(part), 0.3), own.css())
 }
 
-fn paint_highlight(pen: Pen, hand: Figure, part: Part) {
+fn paint_highlight(pen: Pen, hand: Pose, part: Part) {
   :finger(finger) = part else {
     paint_glint(pen, hand.palm.center, hand.palm.radii.x * (1.0 - 0.45 * hand.palm.pinch), 0.6)
     return

@@ -1,15 +1,15 @@
 // The water inside one part of the glove. The pen is already clipped to that part.
 import browser
 import ../rules/mold { Finger, Part }
-import ../world/body { fullness }
-import ../world/figure { Figure }
+import ../world/body { fill_ratio }
 import ../world/outline
 import ../world/plane { Vec, mix, vec }
+import ../world/pose { Pose }
 import ../world/toy { Toy }
 import ./skin { white }
 import ./strokes { Pen, curve, disk, fade, scatter, stroke, trace_curve }
 
-pub fn paint(pen: Pen, toy: Toy, hand: Figure, part: Part, time: F64) {
+pub fn paint(pen: Pen, toy: Toy, hand: Pose, part: Part, time: F64) {
   if toy.glove.chamber(part).water == 0 { return }
   match part {
     :palm => paint_palm(pen, toy, hand, time)
@@ -18,16 +18,16 @@ pub fn paint(pen: Pen, toy: Toy, hand: Figure, part: Part, time: F64) {
 }
 
 // All the water shares one gradient, so that no seams show between the parts.
-fn flood(pen: Pen, hand: Figure) {
+fn flood(pen: Pen, hand: Pose) {
   center = hand.palm.center
   pen.fill_style = fade(pen, center - vec(30, 70), "#b5f0fb", center + vec(40, 190), "#2aa5ec")
   pen.fill()
 }
 
 // The top of the water in the palm, which tips as the glove swings.
-fn palm_surface(toy: Toy, hand: Figure, time: F64) -> List<Vec> {
+fn palm_surface(toy: Toy, hand: Pose, time: F64) -> List<Vec> {
   // A knotted palm caves in, so the same water stands higher in it.
-  depth = fullness(toy.glove.palm) * if toy.glove.is_knotted() { 5.0 } else { 1.0 }
+  depth = fill_ratio(toy.glove.palm) * if toy.glove.is_knotted() { 5.0 } else { 1.0 }
   level = hand.palm.radii.y * mix(1.0, -0.85, depth)
   slope = -toy.body.felt_gravity.x.clamp(-0.7, 0.7)
   List.filled_by(41, i => {
@@ -36,7 +36,7 @@ fn palm_surface(toy: Toy, hand: Figure, time: F64) -> List<Vec> {
   })
 }
 
-fn paint_palm(pen: Pen, toy: Toy, hand: Figure, time: F64) {
+fn paint_palm(pen: Pen, toy: Toy, hand: Pose, time: F64) {
   surface = palm_surface(toy, hand, time)
   pen.begin_path()
   trace_curve(pen, surface)
@@ -44,16 +44,16 @@ fn paint_palm(pen: Pen, toy: Toy, hand: Figure, time: F64) {
   pen.line_to(hand.palm.center.x - 200.0, hand.palm.center.y + 200.0)
   flood(pen, hand)
   curve(pen, surface, 2.0, white(0.8))
-  if fullness(toy.glove.palm) > 0.85 {
+  if fill_ratio(toy.glove.palm) > 0.85 {
     paint_bubbles(pen, hand.palm.center, hand.palm.radii.x * 0.8, time)
   }
 }
 
 // A finger fills from its tip, so a slack one has dry points at both ends of its outline.
-fn paint_finger(pen: Pen, toy: Toy, hand: Figure, finger: Finger, time: F64) {
+fn paint_finger(pen: Pen, toy: Toy, hand: Pose, finger: Finger, time: F64) {
   chamber = toy.glove.finger(finger)
   edge = outline.of_finger(hand, finger)
-  dry = ((1.0 - fullness(chamber)) * 11.0).to_int_clamped(0, 11)
+  dry = ((1.0 - fill_ratio(chamber)) * 11.0).to_int_clamped(0, 11)
   pen.begin_path()
   trace_curve(pen, edge[dry..edge.size - dry])
   if dry == 0 { pen.line_to(hand.palm.center.x, hand.palm.center.y) }

@@ -5,8 +5,8 @@ import ../rules/mold { Finger, Part }
 import ../world/bench { Bench }
 import ../world/commotion { Commotion }
 import ../world/faucet { Pouring }
-import ../world/figure { Figure }
 import ../world/plane { Vec }
+import ../world/pose { Pose }
 import ../world/puzzle { GameNumber }
 import ../world/stunt { Stunt }
 import ../world/toy { Move, Toy, button_squeeze_seconds }
@@ -36,7 +36,7 @@ pub live stage: Stage = match @toy {
   some(made) => if made.glove.is_knotted() { :playing } else { :filling }
 }
 
-pub fn hand() -> Figure { @toy?.figure() else @workbench.figure() }
+pub fn hand() -> Pose { @toy?.pose() else @workbench.pose() }
 
 pub fn advance(seconds: F64) {
   pass_time(seconds)

@@ -134,7 +134,7 @@ pub view CallButton(game: Game, finger: Finger) {
       if @puzzle.band == finger {
         <span class="sealed">"sealed"</span>
       } else if @answer is not none {
-        <span>{forecast.figure(game.trial.toy.glove, finger)}</span>
+        <span>{forecast.gives_at_text(game.trial.toy.glove, finger)}</span>
       }
       if @is_call { <span class="mark">"your call"</span> }
       if @answer == finger { <span class="mark">"answer"</span> }

@@ -6,14 +6,14 @@ import ../rules/mold
 import ../state/workshop
 import ../world/forecast
 
-pub data Gauge { number: Int, name: Text, strength: Text, water: Int, percent: Int }
+pub data Gauge { number: Int, name: Text, gives_at: Text, water: Int, percent: Int }
 pub Gauge is fields.Fields
 
-fn strength_of(glove: Glove, part: mold.Part) -> Text {
+fn gives_at_of(glove: Glove, part: mold.Part) -> Text {
   match part {
     :palm => "never"
     :finger(finger) if glove.finger(finger).is_banded => "sealed"
-    :finger(finger) => forecast.figure(glove, finger)
+    :finger(finger) => forecast.gives_at_text(glove, finger)
   }
 }
 
@@ -23,7 +23,7 @@ fn gauges_of(glove: Glove) -> List<Gauge> {
     Gauge {
       number: part.number(),
       name: part.label().cut(' ').0,
-      strength: strength_of(glove, part),
+      gives_at: gives_at_of(glove, part),
       water: chamber.water,
       percent: 100 * chamber.water / max(glove.water(), 1),
     }
@@ -34,7 +34,7 @@ pub view Gauges() {
   live rows = workshop.toy.map(toy => gauges_of(toy.glove)) else []
   live columns = [
     data_table.column("name", "Part", sortable: false, cell_class: "name"),
-    data_table.column("strength", "Gives at", sortable: false, cell_class: "strength"),
+    data_table.column("gives_at", "Gives at", sortable: false, cell_class: "gives-at"),
     data_table.column("water", "Drops", sortable: false, numeric: true),
     data_table.column("actions", "Try", sortable: false, has_data: false),
   ]
@@ -44,7 +44,7 @@ pub view Gauges() {
     view cell(row, field) {
       match field {
         "name" => "{row.name}"
-        "strength" => "{row.strength}"
+        "gives_at" => "{row.gives_at}"
         "water" => <div class="share" style.background-size="{row.percent}% 100%">
           {row.water.with_commas()}
         </div>

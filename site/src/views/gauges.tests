@@ -5,7 +5,7 @@ import ../world/toy { Toy }
 
 type Filling = Int where 1000 <= it <= 16_000
 
-fn column(toy: Toy) -> List<Text> { gauges_of(toy.glove).map(row => row.strength) }
+fn column(toy: Toy) -> List<Text> { gauges_of(toy.glove).map(row => row.gives_at) }
 
 // A part's figure in pascals, or none if it shows a word.
 fn shown(toy: Toy, part: Part) -> Int? {

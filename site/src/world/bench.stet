@@ -1,7 +1,7 @@
 // The dipping bench: a mold that slides up and down over a vat of latex.
 import ../rules/mold { Finger, Mold, Part }
-import ./figure { Figure }
 import ./plane { center_line, vec }
+import ./pose { Pose }
 
 pub const latex_level = 272.0
 
@@ -28,7 +28,7 @@ pub type Bench {
 
 pub fn Bench.new() -> Bench { Bench {} }
 
-pub fn Bench.figure(self) -> Figure { figure.at_rest(vec(center_line, @height), 1.0) }
+pub fn Bench.pose(self) -> Pose { pose.at_rest(vec(center_line, @height), 1.0) }
 
 pub fn Bench.is_soaped(self, part: Part) -> Bool { @soaped.has(part) }
 
@@ -68,7 +68,7 @@ pub fn Bench.advance(edit self, seconds: F64) {
   }
 
   if @motion == :plunging and @height == lowered { @motion = :rising }
-  hand = @figure()
+  hand = @pose()
   if hand.bulbs.any(bulb => bulb.center.y + bulb.radius > latex_level) {
     @wetness = 1.0
     @coat_what_is_under(hand)
@@ -78,7 +78,7 @@ pub fn Bench.advance(edit self, seconds: F64) {
   }
 }
 
-fn Bench.coat_what_is_under(edit self, hand: Figure) {
+fn Bench.coat_what_is_under(edit self, hand: Pose) {
   for part in mold.parts {
     if top_of(hand, part) < latex_level or @wetted.has(part) { continue }
     @wetted.push(part)
@@ -86,7 +86,7 @@ fn Bench.coat_what_is_under(edit self, hand: Figure) {
   }
 }
 
-fn top_of(hand: Figure, part: Part) -> F64 {
+fn top_of(hand: Pose, part: Part) -> F64 {
   match part {
     :palm => hand.palm.wrist().y
     :finger(finger) => hand.palm.root(finger).y

@@ -4,8 +4,8 @@ import ../rules/chamber { Chamber }
 import ../rules/glove { Glove }
 import ../rules/mold { Finger, Part }
 import ./blob { Blob, collide, gravity, tick }
-import ./figure { Bulb, Figure, Palm }
 import ./plane { Vec, limit, zero }
+import ./pose { Bulb, Palm, Pose }
 
 const grams_a_drop = 0.05
 const finger_stiffness = 140_000.0
@@ -27,7 +27,7 @@ pub type Body {
   claim @bulbs.size == 5
 
 pub fn Body.new(cuff: Vec) -> Body {
-  hand = figure.at_rest(cuff, 0.0)
+  hand = pose.at_rest(cuff, 0.0)
   Body {
     cuff: Blob { position: cuff, mass: 25.0, radius: 8.0 },
     palm: Blob { position: hand.palm.center, mass: 90.0, radius: hand.palm.radii.x },
@@ -35,7 +35,8 @@ pub fn Body.new(cuff: Vec) -> Body {
   }
 }
 
-pub fn fullness(part: Chamber) -> F64 { F64(part.water) / F64(part.room()) }
+// This is 1 for a part that's full but not stretched. The rules count `fullness` in thousandths.
+pub fn fill_ratio(part: Chamber) -> F64 { F64(part.water) / F64(part.room()) }
 
 pub fn Body.blob(self, part: Part) -> edit Blob {
   match part {
@@ -46,15 +47,15 @@ pub fn Body.blob(self, part: Part) -> edit Blob {
 
 // The palm without its wobble, which is only for show.
 fn Body.frame(self, glove: Glove) -> Palm {
-  Palm { center: @palm.position, angle: @angle, radii: figure.palm_radii(fullness(glove.palm)) }
+  Palm { center: @palm.position, angle: @angle, radii: pose.palm_radii(fill_ratio(glove.palm)) }
 }
 
-pub fn Body.figure(self, glove: Glove) -> Figure {
+pub fn Body.pose(self, glove: Glove) -> Pose {
   // No air gets into a knotted glove, so its palm caves in as it empties.
-  collapse = if glove.is_knotted() { 0.7 * max(1.0 - fullness(glove.palm), 0.0) } else { 0.0 }
-  Figure {
+  collapse = if glove.is_knotted() { 0.7 * max(1.0 - fill_ratio(glove.palm), 0.0) } else { 0.0 }
+  Pose {
     cuff: @cuff.position,
-    cuff_radius: if glove.is_knotted() { 4.0 } else { figure.open_cuff_radius },
+    cuff_radius: if glove.is_knotted() { 4.0 } else { pose.open_cuff_radius },
     palm: Palm { ..@frame(glove), strain: @palm.strain, pinch: collapse },
     bulbs: @bulbs.map(bulb => Bulb {
       center: bulb.position,
@@ -110,7 +111,7 @@ fn Body.push_palm(edit self, point: Vec, force: Vec) {
 }
 
 fn Body.join_cuff(edit self, frame: Palm) {
-  home = frame.wrist() - frame.down() * figure.wrist_length
+  home = frame.wrist() - frame.down() * pose.wrist_length
   slip = @cuff.velocity - @velocity_at(home)
   force = (@cuff.position - home) * wrist_stiffness + slip * 1500.0
   @cuff.force -= force
@@ -121,8 +122,8 @@ fn Body.join_cuff(edit self, frame: Palm) {
 fn Body.join_finger(edit self, frame: Palm, finger: Finger, part: Chamber) {
   var bulb = @bulbs[Int(finger)]
   bulb.mass = 12.0 + grams_a_drop * F64(part.water)
-  bulb.radius = figure.bulb_radius(finger, fullness(part))
-  (root, reach) = (frame.root(finger), figure.reach(finger, fullness(part)))
+  bulb.radius = pose.bulb_radius(finger, fill_ratio(part))
+  (root, reach) = (frame.root(finger), pose.reach(finger, fill_ratio(part)))
   slip = bulb.velocity - @velocity_at(bulb.position)
 
   // A finger is hard to stretch.
@@ -134,7 +135,7 @@ fn Body.join_finger(edit self, frame: Palm, finger: Finger, part: Chamber) {
 
   // It's easy to bend, though less so as the water firms it up.
   home = root + frame.aim(finger) * reach
-  firmness = 1200.0 + 11_000.0 * min(fullness(part), 1.0) + 4.0 * F64(part.pressure())
+  firmness = 1200.0 + 11_000.0 * min(fill_ratio(part), 1.0) + 4.0 * F64(part.pressure())
   bending = (bulb.position - home) * firmness + slip * (60.0 + 2.5 * bulb.mass)
   bulb.force -= bending
   @push_palm(home, bending)

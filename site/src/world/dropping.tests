@@ -12,7 +12,7 @@ fn expect_to_lie_still(edit toy: Toy) {
   for _ in 0..200 {
     toy.advance(0.05)
     for part in mold.parts {
-      expect distance(toy.figure().center(part), first.figure().center(part)) <= 0.5
+      expect distance(toy.pose().center(part), first.pose().center(part)) <= 0.5
       expect (toy.glove.chamber(part).water - first.glove.chamber(part).water).abs() <= 1
     }
   }
@@ -59,7 +59,7 @@ test "a glove that has come to rest answers at once to whatever is done to it" {
   toy.set_band(:middle, true)
   toy.toggle_cord()
   toy.advance(30.0)
-  before = toy.figure().palm.center
+  before = toy.pose().palm.center
   match each(0..6) {
     0 => toy.toggle_cord()
     1 => toy.untie()
@@ -73,7 +73,7 @@ test "a glove that has come to rest answers at once to whatever is done to it" {
   }
 
   toy.advance(1.0)
-  expect distance(toy.figure().palm.center, before) > 2.0
+  expect distance(toy.pose().palm.center, before) > 2.0
 }
 
 test "a glove that was left hanging for long still falls when it's dropped" {
@@ -81,7 +81,7 @@ test "a glove that was left hanging for long still falls when it's dropped" {
   toy.advance(60.0)
   toy.toggle_cord()
   toy.advance(3.0)
-  expect toy.figure().palm.center.y > 350.0
+  expect toy.pose().palm.center.y > 350.0
 }
 
 test "the duck stops with a glove that's stuck fast, and moves again once the glove is freed" {

@@ -25,6 +25,6 @@ pub fn gives_at(glove: Glove, finger: Finger) -> Int {
 }
 
 // The same, as it's shown.
-pub fn figure(glove: Glove, finger: Finger) -> Text {
+pub fn gives_at_text(glove: Glove, finger: Finger) -> Text {
   "{(F64(gives_at(glove, finger)) / 1000.0).to_fixed(1)} kPa"
 }

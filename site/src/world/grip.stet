@@ -2,7 +2,7 @@
 import ../rules/chamber { Chamber, Drops }
 import ../rules/mold { Part }
 import ./blob { tick }
-import ./body { fullness }
+import ./body { fill_ratio }
 import ./plane { progress }
 
 const hardest = 9000.0
@@ -31,7 +31,7 @@ pub fn Grip.tighten(edit self, held: Chamber) {
   @last_water = held.water
 
   // There's less and less to press on as the part goes flat.
-  most = hardest * progress(fullness(held), 0.3, 0.7)
+  most = hardest * progress(fill_ratio(held), 0.3, 0.7)
   gain = pascals_a_second(@part) * tick - pascals_lost_a_drop * escaped
   @pressure = (@pressure + gain).clamp(0.0, most)
 }

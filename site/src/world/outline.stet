@@ -1,8 +1,9 @@
-// The edge of a figure. The same points are painted and used to tell what the pointer is on.
+// The edge of a hand in some pose. The same points are painted and used to tell what the pointer is
+// on.
 import math { pi }
 import ../rules/mold { Finger, Part }
-import ./figure { Figure, socket, strained }
 import ./plane { Vec, bell, distance, is_inside, mix, turn, vec }
+import ./pose { Pose, socket, strained }
 
 const side_points = 9
 const tip_points = 10
@@ -14,7 +15,7 @@ pub const band_place = 0.2
 pub data Section { center: Vec, across: Vec }
 
 // The cut at `along`, which runs from 0 at the finger's root to 1 at the center of its bulb.
-pub fn section(hand: Figure, finger: Finger, along: F64) -> Section {
+pub fn section(hand: Pose, finger: Finger, along: F64) -> Section {
   bulb = hand.bulb(finger)
   root = hand.palm.root(finger)
   knuckle = root + hand.palm.aim(finger) * (0.42 * distance(root, bulb.center))
@@ -30,7 +31,7 @@ pub fn section(hand: Figure, finger: Finger, along: F64) -> Section {
 }
 
 // From the web on a finger's left, round its tip, to the web on its right.
-pub fn of_finger(hand: Figure, finger: Finger) -> List<Vec> {
+pub fn of_finger(hand: Pose, finger: Finger) -> List<Vec> {
   end = section(hand, finger, 1.0)
   tip = List.filled_by(tip_points - 1, i => {
     offset = turn(end.across, -pi * F64(i + 1) / F64(tip_points))
@@ -45,7 +46,7 @@ pub fn of_finger(hand: Figure, finger: Finger) -> List<Vec> {
 // Rubber that's pressed against the counter lies flat on it.
 fn flattened(point: Vec) -> Vec { vec(point.x, min(point.y, plane.counter_top)) }
 
-fn finger_side(hand: Figure, finger: Finger, web: Vec, side: F64) -> List<Vec> {
+fn finger_side(hand: Pose, finger: Finger, web: Vec, side: F64) -> List<Vec> {
   start = section(hand, finger, 0.0)
   to_web = hand.palm.place(web) - (start.center + start.across * side)
   List.filled_by(side_points + 1, i => {
@@ -58,10 +59,10 @@ fn finger_side(hand: Figure, finger: Finger, web: Vec, side: F64) -> List<Vec> {
 
 // From the cuff down to where the fingers begin. `side` is -1 for the thumb's side, and
 // otherwise 1.
-fn palm_side(hand: Figure, side: F64) -> List<Vec> {
+fn palm_side(hand: Pose, side: F64) -> List<Vec> {
   palm = hand.palm
   outward = palm.down().perpendicular() * -side
-  openness = hand.cuff_radius / figure.open_cuff_radius
+  openness = hand.cuff_radius / pose.open_cuff_radius
   wrist: List<Vec> = [
     hand.cuff + outward * (hand.cuff_radius - 1.0),
     hand.cuff + outward * hand.cuff_radius,
@@ -82,7 +83,7 @@ fn palm_side(hand: Figure, side: F64) -> List<Vec> {
 }
 
 // The palm's two sides, and the webs between its fingers.
-pub fn palm_edges(hand: Figure) -> List<List<Vec>> {
+pub fn palm_edges(hand: Pose) -> List<List<Vec>> {
   var edges: List<List<Vec>> = [palm_side(hand, -1.0), palm_side(hand, 1.0)]
   for i in 1..Finger.all.size {
     web = [socket(Finger.all[i - 1]).right, socket(Finger.all[i]).left]
@@ -92,12 +93,12 @@ pub fn palm_edges(hand: Figure) -> List<List<Vec>> {
   edges
 }
 
-pub fn of_palm(hand: Figure) -> List<Vec> {
+pub fn of_palm(hand: Pose) -> List<Vec> {
   webs = Finger.all.flat_map(finger => [socket(finger).left, socket(finger).right])
   palm_side(hand, -1.0) + webs.map(web => hand.palm.place(web)) + palm_side(hand, 1.0).reversed()
 }
 
-pub fn of_hand(hand: Figure) -> List<Vec> {
+pub fn of_hand(hand: Pose) -> List<Vec> {
   fingers = Finger.all.flat_map(finger => of_finger(hand, finger))
   palm_side(hand, -1.0) + fingers + palm_side(hand, 1.0).reversed()
 }
@@ -105,7 +106,7 @@ pub fn of_hand(hand: Figure) -> List<Vec> {
 // A fingertip is a small target, so a point that just misses one counts too.
 const near_miss = 12.0
 
-pub fn part_at(hand: Figure, point: Vec) -> Part? {
+pub fn part_at(hand: Pose, point: Vec) -> Part? {
   for finger in reverse hand.fingers_back_to_front() {
     if is_inside(point, of_finger(hand, finger)) { return :finger(finger) }
   }
@@ -115,31 +116,31 @@ pub fn part_at(hand: Figure, point: Vec) -> Part? {
   if gap(hand, nearest, point) < near_miss { :finger(nearest) } else { none }
 }
 
-fn gap(hand: Figure, finger: Finger, point: Vec) -> F64 {
+fn gap(hand: Pose, finger: Finger, point: Vec) -> F64 {
   distance(point, hand.bulb(finger).center) - hand.bulb(finger).radius
 }
 
 // A press finds a band from this far away.
 const band_reach = 13.0
 
-pub fn band_at(hand: Figure, point: Vec) -> Finger? {
+pub fn band_at(hand: Pose, point: Vec) -> Finger? {
   banded = Finger.all.filter(finger => hand.bulb(finger).is_banded)
   nearest = try banded.min_by(finger => distance_to_band(hand, finger, point))
   if distance_to_band(hand, nearest, point) < band_reach { nearest } else { none }
 }
 
-fn distance_to_band(hand: Figure, finger: Finger, point: Vec) -> F64 {
+fn distance_to_band(hand: Pose, finger: Finger, point: Vec) -> F64 {
   distance(point, section(hand, finger, band_place).center)
 }
 
 test "each part is found at its own center, and nothing is found beside the hand" {
-  hand = figure.at_rest(vec(280, 100), each(0.0, 1.0, 1.5))
+  hand = pose.at_rest(vec(280, 100), each(0.0, 1.0, 1.5))
   for part in mold.parts { expect part_at(hand, hand.center(part)) == part }
   expect part_at(hand, vec(360, 150)) is none
 }
 
 test "a point just past a fingertip counts as that finger" {
-  hand = figure.at_rest(vec(280, 100), 1.0)
+  hand = pose.at_rest(vec(280, 100), 1.0)
   tip = hand.bulb(:middle).center + vec(0, 11)
   expect part_at(hand, tip + vec(0, 10)) == :finger(:middle)
   expect part_at(hand, tip + vec(0, 14)) is none

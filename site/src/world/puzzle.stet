@@ -42,22 +42,24 @@ pub fn Puzzle.filled(self) -> Glove {
 }
 
 // Each finger's figure as it's shown, in tenths of a kilopascal, for one coat and up.
-const figures: List<List<Int>> = List.filled_by(mold.max_coats, i => {
+const tenths_by_coats: List<List<Int>> = List.filled_by(mold.max_coats, i => {
   even = Puzzle { coats: [i + 1; 5] }.filled()
   Finger.all.map(finger => (forecast.gives_at(even, finger) + 50) / 100)
 })
 
-fn Puzzle.figure(self, finger: Finger) -> Int { figures[@coats[Int(finger)] - 1][Int(finger)] }
+fn Puzzle.gives_at_tenths(self, finger: Finger) -> Int {
+  tenths_by_coats[@coats[Int(finger)] - 1][Int(finger)]
+}
 
 // Whether the figures point to this finger, by as much as the level asks. They only choose the
 // gloves. A round's answer comes from the water.
 fn Puzzle.points_to(self, favorite: Finger, level: Level) -> Bool {
   if (@band is not none) != (level == :banded) or @band == favorite { return false }
-  lowest = @figure(favorite)
-  if @band is some(banded) and @figure(banded) >= lowest { return false }
+  lowest = @gives_at_tenths(favorite)
+  if @band is some(banded) and @gives_at_tenths(banded) >= lowest { return false }
   var lead = Int.max_value()
   for rival in Finger.all {
-    if rival != favorite and rival != @band { lead = min(lead, @figure(rival) - lowest) }
+    if rival != favorite and rival != @band { lead = min(lead, @gives_at_tenths(rival) - lowest) }
   }
 
   if level == :easy { lead >= 8 } else { 2 <= lead <= 4 }
@@ -85,7 +87,7 @@ fn find(edit dice: random.Rng, favorite: Finger, level: Level, dealt: [Puzzle]) 
     var drawn = Puzzle { coats: [1; 5] }
     for edit count in drawn.coats { count = 1 + dice.below(mold.max_coats) }
     if level == :banded {
-      drawn.band = Finger.all.min_by(finger => drawn.figure(finger))
+      drawn.band = Finger.all.min_by(finger => drawn.gives_at_tenths(finger))
     }
 
     if drawn.points_to(favorite, level) and dealt.all(other => other.coats != drawn.coats) {

@@ -17,7 +17,7 @@ pub fn ranked(puzzle: Puzzle) -> List<Finger> {
   Finger.all.filter(finger => finger != puzzle.band).sorted_by(finger => shown_for(puzzle, finger))
 }
 
-// This is the ticket's table, whose rounds count from 1.
+// This is the table of rounds in README.md, under "The game". They count from 1.
 pub fn suits(puzzle: Puzzle, round: Int) -> Bool {
   order = ranked(puzzle)
   lead = shown_for(puzzle, order[1]) - shown_for(puzzle, order[0])
@@ -43,9 +43,9 @@ expect levels_for(Puzzle { coats: [3, 3, 3, 3, 3], band: :little }) == []
 test "the dealer goes by the figures as they're shown" {
   puzzle = Puzzle { coats: [each(1..=5); 5] }
   for finger in Finger.all {
-    expect puzzle.figure(finger) == shown_for(puzzle, finger)
-    expect forecast.figure(puzzle.filled(), finger)
-      == "{puzzle.figure(finger) / 10}.{puzzle.figure(finger) % 10} kPa"
+    expect puzzle.gives_at_tenths(finger) == shown_for(puzzle, finger)
+    expect forecast.gives_at_text(puzzle.filled(), finger)
+      == "{puzzle.gives_at_tenths(finger) / 10}.{puzzle.gives_at_tenths(finger) % 10} kPa"
   }
 }
 

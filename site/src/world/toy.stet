@@ -10,10 +10,10 @@ import ./blob { Blob, tick }
 import ./body { Body }
 import ./duck
 import ./faucet { Faucet, Pouring }
-import ./figure { Figure }
 import ./forecast { gives_at }
 import ./grip { Effort, Grip }
 import ./plane { Vec, vec }
+import ./pose { Pose }
 import ./sticking { Sticking }
 import ./stunt { Pull, Stunt }
 import ./supports
@@ -56,8 +56,8 @@ pub fn Toy.new(take glove: Glove) -> Toy {
   Toy { glove }
 }
 
-pub fn Toy.figure(self) -> Figure {
-  var hand = @body.figure(@glove)
+pub fn Toy.pose(self) -> Pose {
+  var hand = @body.pose(@glove)
   hand.palm.pinch = max(hand.palm.pinch, @pinch(:palm))
   for finger in Finger.all {
     edit bulb = hand.bulbs[Int(finger)]

@@ -110,7 +110,7 @@ test "a wave swings the fingertips well to both sides, and then ends" {
   toy.perform(:wave)
   for _ in 0..150 {
     toy.advance(0.02)
-    tip = toy.figure().bulb(:middle).center
+    tip = toy.pose().bulb(:middle).center
     left = min(left, tip.x)
     right = max(right, tip.x)
   }
@@ -142,7 +142,7 @@ test "a band is drawn on its own finger alone" {
   banded = each(Finger.all)
   var toy = Toy(thin_at(:ring))
   toy.set_band(banded, true)
-  expect Finger.all.filter(finger => toy.figure().bulb(finger).is_banded) == [banded]
+  expect Finger.all.filter(finger => toy.pose().bulb(finger).is_banded) == [banded]
 }
 
 test "a banded balloon outlasts untying, spilling, refilling and a new knot" {
@@ -197,7 +197,7 @@ test "rough play spills nothing, and leaves the glove whole and in the kitchen" 
     }
 
     for part in mold.parts {
-      center = toy.figure().center(part)
+      center = toy.pose().center(part)
       expect -20.0 < center.x < 580.0 and -20.0 < center.y < 475.0
       expect plane.distance(center, toy.body.palm.position) < 300.0
     }

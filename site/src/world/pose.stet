@@ -26,26 +26,26 @@ pub data Bulb {
   is_banded: Bool = false,
 }
 
-pub data Figure { cuff: Vec, cuff_radius: F64, palm: Palm, bulbs: List<Bulb> }
+pub data Pose { cuff: Vec, cuff_radius: F64, palm: Palm, bulbs: List<Bulb> }
 
 pub const open_cuff_radius = 31.0
 pub const wrist_length = 32.0
 
-// Here `fullness` is 1 for a part that's full but not stretched.
-pub fn palm_radii(fullness: F64) -> Vec {
-  if fullness < 1.0 { return vec(mix(38.0, 46.0, fullness), 48) }
-  vec(46.0 * fullness.pow(0.55), 48.0 * fullness.pow(0.35))
+// Here `fill_ratio` is 1 for a part that's full but not stretched.
+pub fn palm_radii(fill_ratio: F64) -> Vec {
+  if fill_ratio < 1.0 { return vec(mix(38.0, 46.0, fill_ratio), 48) }
+  vec(46.0 * fill_ratio.pow(0.55), 48.0 * fill_ratio.pow(0.35))
 }
 
-pub fn bulb_radius(finger: Finger, fullness: F64) -> F64 {
-  swelling = if fullness < 1.0 { mix(0.7, 1.0, fullness) } else { fullness.pow(0.63) }
+pub fn bulb_radius(finger: Finger, fill_ratio: F64) -> F64 {
+  swelling = if fill_ratio < 1.0 { mix(0.7, 1.0, fill_ratio) } else { fill_ratio.pow(0.63) }
   F64(finger.width) / 2.0 * swelling
 }
 
 // The distance from a finger's root to the center of its bulb.
-pub fn reach(finger: Finger, fullness: F64) -> F64 {
+pub fn reach(finger: Finger, fill_ratio: F64) -> F64 {
   unstretched = F64(finger.length) - F64(finger.width) / 2.0
-  max(unstretched + 0.8 * max(fullness - 1.0, 0.0), 1.4 * bulb_radius(finger, fullness))
+  max(unstretched + 0.8 * max(fill_ratio - 1.0, 0.0), 1.4 * bulb_radius(finger, fill_ratio))
 }
 
 // Stretches an offset along one axis and flattens it along the other, which keeps its area.
@@ -71,25 +71,25 @@ pub fn Palm.root(self, finger: Finger) -> Vec {
 pub fn Palm.aim(self, finger: Finger) -> Vec { turn(vec(0, 1), @angle + socket(finger).angle) }
 
 // A hand that hangs straight down from its cuff, with every part equally full.
-pub fn at_rest(cuff: Vec, fullness: F64) -> Figure {
-  radii = palm_radii(fullness)
+pub fn at_rest(cuff: Vec, fill_ratio: F64) -> Pose {
+  radii = palm_radii(fill_ratio)
   palm = Palm { center: cuff + vec(0, wrist_length + radii.y), radii }
   bulbs = Finger.all.map(finger => Bulb {
-    center: palm.root(finger) + palm.aim(finger) * reach(finger, fullness),
-    radius: bulb_radius(finger, fullness),
+    center: palm.root(finger) + palm.aim(finger) * reach(finger, fill_ratio),
+    radius: bulb_radius(finger, fill_ratio),
   })
 
-  Figure { cuff, cuff_radius: open_cuff_radius, palm, bulbs }
+  Pose { cuff, cuff_radius: open_cuff_radius, palm, bulbs }
 }
 
-pub fn Figure.bulb(self, finger: Finger) -> Bulb { @bulbs[Int(finger)] }
+pub fn Pose.bulb(self, finger: Finger) -> Bulb { @bulbs[Int(finger)] }
 
 // Where fingers overlap, the fattest is in front. All of them are in front of the palm.
-pub fn Figure.fingers_back_to_front(self) -> List<Finger> {
+pub fn Pose.fingers_back_to_front(self) -> List<Finger> {
   Finger.all.sorted_by(finger => @bulb(finger).radius)
 }
 
-pub fn Figure.center(self, part: Part) -> Vec {
+pub fn Pose.center(self, part: Part) -> Vec {
   match part {
     :palm => @palm.center
     :finger(finger) => @bulb(finger).center
