@@ -5,6 +5,9 @@ import ./mold { Finger, Mold, Part }
 // With less than this, a squeeze may run out of water before a finger gives way.
 pub const plump = 10_000
 
+// With this many drops, a squeeze leaves a balloon whatever the coats.
+const ample = 14_000
+
 // A knot records how much water it was tied on.
 pub type Wrist = open | knotted(Int)
 
@@ -81,6 +84,22 @@ pub fn peel(dipped: Mold) -> Glove? {
   Glove { palm, fingers }
 }
 
+// An open glove with ample water, for one that the player doesn't make. The coats are listed as the
+// palm, and then from the thumb.
+pub fn filled(coats: [Int]) -> Glove {
+  claim result.water() == 14_000 and result.wrist == :open
+  claim every finger in result.fingers { finger.water == 0 and not finger.is_banded }
+
+  var form = Mold()
+  for i, part in mold.parts {
+    for _ in 0..coats[i] { form.coat(part) }
+  }
+
+  var made = peel(form) else panic("every part needs a coat")
+  made.pour_in(ample)
+  made
+}
+
 pub fn Glove.water(self) -> Int { @palm.water + @fingers.sum(finger => finger.water) }
 
 // The water that no band seals.
@@ -92,7 +111,7 @@ pub fn Glove.loose_water(self) -> Int {
 // figures were found by trying every way to coat a glove.
 pub fn Glove.has_enough_water(self) -> Bool {
   has_thin_finger = @fingers.any(finger => finger.thickness <= mold.thickness(2))
-  @water() >= if has_thin_finger { plump } else { 14_000 }
+  @water() >= if has_thin_finger { plump } else { ample }
 }
 
 pub fn Glove.is_knotted(self) -> Bool { @wrist is :knotted(_) }

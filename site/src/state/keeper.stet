@@ -100,13 +100,7 @@ fn ready_made() -> Glove {
   claim result.wrist == :knotted(14_000)
   claim every finger in result.fingers { finger.water == 0 and not finger.is_banded }
 
-  var form = Mold()
-  for part in mold.parts {
-    for _ in 0..2 + Random.below(3) { form.coat(part) }
-  }
-
-  var made = glove.peel(form) else panic("every part was given a coat")
-  made.pour_in(14_000)
+  var made = glove.filled(mold.parts.map(_ => 2 + Random.below(3)))
   made.knot()
   made
 }

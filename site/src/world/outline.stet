@@ -1,5 +1,4 @@
-// The edge of a hand in some pose. The same points are painted and used to tell what the pointer is
-// on.
+// The edge of a hand. The same points are painted and used to tell what the pointer is on.
 import math { pi }
 import ../rules/mold { Finger, Part }
 import ./plane { Vec, bell, distance, is_inside, mix, turn, vec }

@@ -1,11 +1,10 @@
 // The ten gloves that a game number stands for.
 import random
 import ../rules/glove { Glove }
-import ../rules/mold { Finger, Mold }
+import ../rules/mold { Finger }
 import ./forecast
 
 pub const rounds = 10
-pub const drops = 14_000
 pub const last_number = 9999
 
 // The palm's coats aren't shown, so they're always the same.
@@ -30,15 +29,7 @@ table level_of(round: Int) -> Level {
 pub fn Puzzle.filled(self) -> Glove {
   claim result.water() == 14_000 and result.wrist == :open
 
-  var form = Mold()
-  for _ in 0..palm_coats { form.coat(:palm) }
-  for finger in Finger.all {
-    for _ in 0..@coats[Int(finger)] { form.coat(:finger(finger)) }
-  }
-
-  var made = glove.peel(form) else panic("every part was given a coat")
-  made.pour_in(drops)
-  made
+  glove.filled([palm_coats] + @coats.map(count => Int(count)))
 }
 
 // Each finger's figure as it's shown, in tenths of a kilopascal, for one coat and up.
