@@ -4,8 +4,8 @@
 // Each function claims what becomes of the toy. For something new that a player can do, add a Move,
 // which the claim on `handle` then covers.
 //
-// The glove waits while a game is on, so each function has its callers prove that there's none, or
-// else checks that itself.
+// The glove waits while a game is on, so every pub function here, and any new one, begins with
+// `proved require referee.game is none`. Only workshop.stet calls them.
 import ../rules/glove { Glove }
 import ../rules/mold { Finger, Mold }
 import ../world/toy { Move, Toy }
@@ -44,24 +44,22 @@ fn advanced(take toy: Toy, seconds: F64) -> Toy {
 }
 
 pub fn knot() {
-  claim referee.game is none
+  proved require referee.game is none
   claim (@toy is none) == (old @toy is none)
   claim if old @toy is some(before) {
     @toy is some(now) and now.glove.is_retied(before.glove, :knotted(before.glove.water()))
   }
 
-  referee.rule_out_a_game()
   if edit @toy is some(toy) { toy.knot() }
 }
 
 pub fn untie() {
-  claim referee.game is none
+  proved require referee.game is none
   claim (@toy is none) == (old @toy is none)
   claim if old @toy is some(before) {
     @toy is some(now) and now.glove.is_retied(before.glove, :open)
   }
 
-  referee.rule_out_a_game()
   if edit @toy is some(toy) { toy.untie() }
 }
 
@@ -76,22 +74,20 @@ pub fn set_band(finger: Finger, is_on: Bool) {
 }
 
 pub fn peel(form: Mold) {
-  claim referee.game is none
+  proved require referee.game is none
   claim @toy?.glove == if old @toy is none { glove.peel(form) } else { old @toy?.glove }
 
-  referee.rule_out_a_game()
   if @toy is none and glove.peel(form) is some(empty) { @toy = Toy(empty) }
 }
 
 pub fn take_ready_made() {
-  claim referee.game is none
+  proved require referee.game is none
   claim if old @toy is none {
     @toy is some(now) and ready_made returned now.glove
   } else {
     @toy?.glove == old @toy?.glove
   }
 
-  referee.rule_out_a_game()
   if @toy is none { @toy = Toy(ready_made()) }
 }
 
@@ -106,9 +102,8 @@ fn ready_made() -> Glove {
 }
 
 pub fn discard() {
-  claim referee.game is none
+  proved require referee.game is none
   claim @toy is none
 
-  referee.rule_out_a_game()
   @toy = none
 }

@@ -1,8 +1,11 @@
-// What is on the bench, and the things that a player can do to it.
+// What is on the bench, and the things that a player can do to it. Every control reaches the
+// player's mold and glove through this file, and never calls their keepers.
+//
+// The keepers have each caller prove that no game is on. So a function here either rules one out or
+// sends its work to the game, and the two groups below say which.
 import widgets/toasts
 import ../paint/skin { Latex }
 import ../rules/mold { Finger, Part }
-import ../world/bench { Bench }
 import ../world/commotion { Commotion }
 import ../world/faucet { Pouring }
 import ../world/plane { Vec }
@@ -12,6 +15,7 @@ import ../world/stunt { Stunt }
 import ../world/toy { Move, Toy, button_squeeze_seconds }
 import ../world/tricks { Trick }
 import ./keeper
+import ./mold_keeper
 import ./referee
 import ./sound
 
@@ -21,12 +25,14 @@ pub table Stage | label: Str {
   playing       | "Squeeze"
 }
 
-pub var workbench = Bench()
 pub var latex = Latex.yellow
 pub var commotion = Commotion()
 
 // These carry over from one glove to the next.
 pub var tricks_done: List<Trick> = []
+
+// Other files read the mold here, as they do the glove.
+pub live workbench = mold_keeper.workbench
 
 // The glove that's in the scene, which is the game's while one is on.
 pub live toy: Toy? = referee.game?.trial.toy else keeper.toy
@@ -36,7 +42,16 @@ pub live stage: Stage = match @toy {
   some(made) => if made.glove.is_knotted() { :playing } else { :filling }
 }
 
+// Noises belong to the glove that made them, so they go whenever another takes its place.
+task hush_between_gloves {
+  restart on referee.round, keeper.toy is none
+
+  @commotion = Commotion()
+}
+
 pub fn hand() -> Pose { @toy?.pose() else @workbench.pose() }
+
+pub fn is_banded(finger: Finger) -> Bool { @toy?.glove.finger(finger).is_banded else false }
 
 pub fn advance(seconds: F64) {
   pass_time(seconds)
@@ -47,15 +62,14 @@ pub fn advance(seconds: F64) {
 
 fn pass_time(seconds: F64) {
   claim if old referee.game is not none {
-    identical(@workbench, old @workbench) and identical(keeper.toy, old keeper.toy)
+    identical(mold_keeper.workbench, old mold_keeper.workbench)
+      and identical(keeper.toy, old keeper.toy)
   }
 
   if referee.game is not none {
     referee.advance(seconds)
-    prove identical(@workbench, old @workbench)
-    prove identical(keeper.toy, old keeper.toy)
   } else if keeper.toy is none {
-    @workbench.advance(seconds)
+    mold_keeper.advance(seconds)
   } else {
     keeper.advance(seconds)
   }
@@ -71,36 +85,64 @@ fn award(trick: Trick) {
 
 pub fn choose_latex(choice: Latex) { @latex = choice }
 
-pub fn dip() {
-  claim referee.game is none
+// These are only for the player's own mold and glove. Their controls aren't drawn during a game, so
+// each begins by ruling one out.
 
+pub fn dip() {
   referee.rule_out_a_game()
-  @workbench.plunge()
+  mold_keeper.plunge()
 }
 
 pub fn toggle_soap(part: Part) {
-  claim referee.game is none
-
   referee.rule_out_a_game()
-  @workbench.toggle_soap(part)
+  mold_keeper.toggle_soap(part)
 }
 
 pub fn hold_mold_at(height: F64) {
-  claim referee.game is none
-
   referee.rule_out_a_game()
-  @workbench.hold_at(height)
+  mold_keeper.hold_at(height)
 }
 
-pub fn let_go() {
-  claim if old referee.game is not none { identical(@workbench, old @workbench) }
-
-  if referee.game is none { @workbench.let_go() }
-  handle(:let_go)
+pub fn peel() {
+  referee.rule_out_a_game()
+  keeper.peel(mold_keeper.workbench.mold)
 }
+
+pub fn take_ready_made() {
+  referee.rule_out_a_game()
+  keeper.take_ready_made()
+}
+
+pub fn knot() {
+  referee.rule_out_a_game()
+  keeper.knot()
+}
+
+pub fn untie() {
+  referee.rule_out_a_game()
+  keeper.untie()
+}
+
+pub fn start_over() {
+  referee.rule_out_a_game()
+  mold_keeper.clean()
+  keeper.discard()
+}
+
+// These are for whichever glove is in the scene, so they go to the referee while a game is on. A
+// new one should make a Move and call `handle`.
 
 fn handle(move: Move) {
   if referee.game is none { keeper.handle(move) } else { referee.handle(move) }
+}
+
+pub fn let_go() {
+  claim if old referee.game is not none {
+    identical(mold_keeper.workbench, old mold_keeper.workbench)
+  }
+
+  if referee.game is none { mold_keeper.let_go() }
+  handle(:let_go)
 }
 
 pub fn set_band(finger: Finger, is_on: Bool) {
@@ -113,8 +155,6 @@ pub fn set_band(finger: Finger, is_on: Bool) {
     referee.set_band(finger, is_on)
   }
 }
-
-pub fn peel() { keeper.peel(@workbench.mold) }
 
 // Starts pouring this way, or stops if it already is.
 pub fn toggle_pouring(pouring: Pouring) {
@@ -131,39 +171,27 @@ pub fn perform(stunt: Stunt) { handle(:perform(stunt)) }
 
 pub fn even_out() { handle(:even_out) }
 
-pub fn is_banded(finger: Finger) -> Bool { @toy?.glove.finger(finger).is_banded else false }
-
 pub fn toggle_cord() { handle(:toggle_cord) }
 
-pub fn start_over() {
-  claim referee.game is none
-
-  referee.rule_out_a_game()
-  @workbench = Bench()
-  keeper.discard()
-  @commotion = Commotion()
-}
+// These start a game, move it on and leave it.
 
 pub fn start_game(typed: GameNumber?) {
-  claim keeper.toy?.glove == old keeper.toy?.glove and @workbench.mold == old @workbench.mold
+  claim keeper.toy?.glove == old keeper.toy?.glove
+    and mold_keeper.workbench.mold == old mold_keeper.workbench.mold
 
   handle(:pour(:stopped))
-  prove keeper.toy?.glove == old keeper.toy?.glove
   let_go()
-  prove @workbench.mold == old @workbench.mold
+
+  // Without this step, the proof takes a long search.
   prove keeper.toy?.glove == old keeper.toy?.glove
   referee.start(typed)
-  @commotion = Commotion()
 }
 
-pub fn next_glove() {
-  referee.next()
-  @commotion = Commotion()
-}
+pub fn next_glove() { referee.next() }
 
 pub fn leave_game() {
-  claim identical(keeper.toy, old keeper.toy) and identical(@workbench, old @workbench)
+  claim identical(keeper.toy, old keeper.toy)
+    and identical(mold_keeper.workbench, old mold_keeper.workbench)
 
   referee.stop()
-  @commotion = Commotion()
 }

@@ -1,7 +1,6 @@
 import icons { Icon }
 import ../paint/skin { Latex }
 import ../rules/mold { Part }
-import ../state/keeper
 import ../state/workshop
 
 pub view DipPanel() {
@@ -46,7 +45,7 @@ pub view DipPanel() {
     }
     <div class="row">
       <CleanMoldButton/>
-      <button class="link" on.click={keeper.take_ready_made()}>"Skip to a filled glove"</button>
+      <button class="link" on.click={workshop.take_ready_made()}>"Skip to a filled glove"</button>
     </div>
   </section>
 }

@@ -1,7 +1,6 @@
 import icons { Icon }
 import ../rules/chamber { brim }
 import ../rules/glove { plump }
-import ../state/keeper
 import ../state/presses
 import ../state/workshop
 
@@ -20,14 +19,14 @@ fn advice(drops: Int, has_enough: Bool) -> Str {
 
 fn toggle_spilling() {
   // The button stays put, but the rest of a double press on "Stop spilling" would spill it all.
-  if keeper.toy?.faucet.pouring == :spilling { presses.close_spot() }
+  if workshop.toy?.faucet.pouring == :spilling { presses.close_spot() }
   workshop.toggle_pouring(:spilling)
 }
 
 pub view FillPanel() {
-  live drops = keeper.toy?.glove.water() else 0
-  live has_enough = keeper.toy?.glove.has_enough_water() else false
-  live pouring = keeper.toy?.faucet.pouring else :stopped
+  live drops = workshop.toy?.glove.water() else 0
+  live has_enough = workshop.toy?.glove.has_enough_water() else false
+  live pouring = workshop.toy?.faucet.pouring else :stopped
 
   <section class="stack">
     <hgroup>
@@ -53,7 +52,7 @@ pub view FillPanel() {
     <div class="row">
       <button
         class="link"
-        disabled={(keeper.toy?.glove.loose_water() else 0) == 0}
+        disabled={(workshop.toy?.glove.loose_water() else 0) == 0}
         on.click={toggle_spilling()}
       >
         if @pouring == :spilling { "Stop spilling" } else { "Spill some out" }
@@ -64,7 +63,7 @@ pub view FillPanel() {
 }
 
 pub view KnotButton(drops: Int, has_enough: Bool) {
-  <button class.primary={has_enough} disabled={drops == 0} on.click={keeper.knot()}>
+  <button class.primary={has_enough} disabled={drops == 0} on.click={workshop.knot()}>
     <Icon name={icons.ribbon}/>"Knot the wrist"
   </button>
 }

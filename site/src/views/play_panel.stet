@@ -1,6 +1,5 @@
 import icons { Icon }
 import ../rules/mold { Finger }
-import ../state/keeper
 import ../state/pointer
 import ../state/workshop
 import ./fill_panel { NewGloveButton }
@@ -19,7 +18,7 @@ fn news(balloons: [Finger], has_enough: Bool) -> Text {
 }
 
 pub view PlayPanel() {
-  live drops = keeper.toy?.glove.water() else 0
+  live drops = workshop.toy?.glove.water() else 0
 
   <section class="stack tight">
     <hgroup>
@@ -65,7 +64,7 @@ pub view Playthings() {
 }
 
 pub view UntieButton() {
-  <button class="link" on.click={keeper.untie()}>"Untie it"</button>
+  <button class="link" on.click={workshop.untie()}>"Untie it"</button>
 }
 
 expect news([], false) == "No finger has ballooned. It may need more water."
