@@ -86,6 +86,6 @@ view Page() {
         :playing => <PlayPanel/>
       }
     </div>
-    <toasts.ToastList on.pointerup={presses.close_spot()}/>
+    <toasts.ToastList on.pointerup={presses.close_after_toast()}/>
   </main>
 }

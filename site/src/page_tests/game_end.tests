@@ -1,6 +1,9 @@
 // Whole games.
-import test_tabs { BrowserTab, css }
-import ./player { call, first_with_no_band, open_page, scoreboard, start_game }
+import test_tabs { BrowserTab, css, wait }
+import ./player {
+  call, color_at, first_with_no_band, is_watery, move_to, open_page, play_to_the_end, press_at,
+  scoreboard, start_game, verdict,
+}
 import ../rules/mold { Finger }
 import ../world/puzzle { deal, ranked }
 
@@ -122,4 +125,20 @@ test "a game doesn't save over a better score that another tab got meanwhile" {
   play(tab, 5)
   tab.click("Back to my glove")
   expect best(tab) == "Best score: 9" and tab.stored(:local, "best-score") == "9"
+}
+
+test "the summary doesn't take the glove from a pointer, and doesn't outlast its game" {
+  set_time_limit(300s)
+  tab = open_page()
+  play_to_the_end(tab)
+  press_at(tab, 280.0, 215.0)
+  tab.press_in("See the summary", "enter")
+  move_to(tab, 120.0, 250.0)
+  wait(3s)
+  expect tab.is_visible("Another game") and is_watery(color_at(tab, 130.0, 230.0))
+  tab.pointer_up()
+  tab.click("Back to my glove")
+  expect tab.is_visible("Dip the mold")
+  start_game(tab, "42")
+  expect verdict(tab) == "Tap a finger, or press its button."
 }

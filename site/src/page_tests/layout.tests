@@ -1,7 +1,7 @@
 // What fits where, in windows of any size.
 import test_tabs { BoundingBox, BrowserTab, css, open_blank_tab, wait }
 import ./player {
-  Screen, call, canvas, fill_and_knot, go_to, is_in_view, make_glove, one_coat, open_page,
+  Destination, call, canvas, fill_and_knot, go_to, is_in_view, make_glove, one_coat, open_page,
   scoreboard, start_game, tap, verdict,
 }
 import ../rules/mold { Finger }
@@ -82,7 +82,7 @@ test "any window from 320 by 200 has a scene, legible text and every control in 
   tab = open_blank_tab()
   if each(false, true) { tab.add_touch_screen() }
   tab.visit("/")
-  go_to(tab, each(Screen.all))
+  go_to(tab, each(Destination.all))
   for width in widths {
     for height in heights {
       tab.resize(width, height)

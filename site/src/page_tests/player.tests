@@ -162,18 +162,26 @@ pub fn skip_rounds(tab: BrowserTab, count: Int) {
   }
 }
 
+// Plays game 7313 as far as its tenth verdict.
+pub fn play_to_the_end(tab: BrowserTab) {
+  start_game(tab, "7313")
+  skip_rounds(tab, 9)
+  call(tab, first_with_no_band(tab))
+}
+
 pub fn verdict(tab: BrowserTab) -> Text { tab.texts(css(".verdict")).join("") }
 
-pub type Screen = mold | faucet | spilling | knotted | question | verdict
+// Every screen but the summary, and two of them in a second state too.
+pub type Destination = mold | faucet | spilling | knotted | question | verdict
 
 // This uses the keyboard, so it works whatever was just pressed.
-pub fn go_to(tab: BrowserTab, screen: Screen) {
+pub fn go_to(tab: BrowserTab, destination: Destination) {
   tab.set_frame_rate(10)
   for button in ["Back to my glove", "Dip a new glove"] {
     if tab.is_visible(button) { tab.press_in(button, "enter") }
   }
 
-  match screen {
+  match destination {
     :mold => {
       tab.press_in("Dip", "enter")
       wait(1s)
@@ -181,12 +189,12 @@ pub fn go_to(tab: BrowserTab, screen: Screen) {
     :knotted => tab.press_in("Skip to a filled glove", "enter")
     :faucet | :spilling => {
       for button in ["Skip to a filled glove", "Untie it"] { tab.press_in(button, "enter") }
-      if screen == :spilling { tab.press_in("Spill some out", "enter") }
+      if destination == :spilling { tab.press_in("Spill some out", "enter") }
     }
     :question | :verdict => {
       tab.type("Game number", "7313")
       tab.press("enter")
-      if screen == :verdict {
+      if destination == :verdict {
         tab.press_in("Call the ring finger", "enter")
         wait(3200ms)
       }

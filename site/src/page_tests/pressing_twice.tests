@@ -2,8 +2,8 @@
 import random
 import test_tabs { BrowserTab, css, wait }
 import ./player {
-  Screen, call, canvas, dip, first_with_no_band, go_to, make_glove, one_coat, open_page, press_here,
-  scoreboard, skip_rounds, start_game, three_coats, total, verdict,
+  Destination, call, canvas, dip, go_to, make_glove, one_coat, open_page, play_to_the_end,
+  press_here, scoreboard, start_game, three_coats, total, verdict,
 }
 
 with test_tabs
@@ -29,9 +29,7 @@ fn scroll_down(tab: BrowserTab, pixels: F64) { tab.scroll_by(css("html"), 0.0, p
 test "pressing Another game twice calls no finger" {
   set_time_limit(300s)
   tab = opened_at(each(1280, 390), 800)
-  start_game(tab, "7313")
-  skip_rounds(tab, 9)
-  call(tab, first_with_no_band(tab))
+  play_to_the_end(tab)
   tab.click("See the summary")
   wait(1s)
   tab.type("Game number", "7313")
@@ -40,6 +38,14 @@ test "pressing Another game twice calls no finger" {
   expect verdict(tab) == waiting
   call(tab, :ring)
   expect scoreboard(tab) == "Game 7313, Round 1 of 10, Score 1"
+}
+
+test "pressing See the summary twice leaves the summary alone" {
+  set_time_limit(300s)
+  tab = opened_at(1280, 800)
+  play_to_the_end(tab)
+  press_twice(tab, "See the summary")
+  expect tab.is_visible("Another game") and tab.count(css("h2:focus")) == 1
 }
 
 test "pressing Next glove twice calls no finger" {
@@ -239,10 +245,10 @@ fn aim(tab: BrowserTab, button: Int, across: F64, down: F64, goal: F64) -> Bool 
 test "on any button, a second press leaves a new screen alone, and never calls, spills or discards" {
   set_time_limit(600s)
   (width, height) = each((1280, 800), (390, 800))
-  screen = each(Screen.all)
+  destination = each(Destination.all)
   tab = opened_at(width, height)
-  var dice = random.new(width + Int(screen))
-  go_to(tab, screen)
+  var dice = random.new(width + Int(destination))
+  go_to(tab, destination)
   start = look(tab)
   for button in 0..tab.count(css("main button")) {
     for across in [0.9, 0.1] {
@@ -260,7 +266,7 @@ test "on any button, a second press leaves a new screen alone, and never calls, 
       // One spot will do for a button that changes none of this.
       if once == start { break }
       wait(500ms)
-      go_to(tab, screen)
+      go_to(tab, destination)
     }
   }
 }

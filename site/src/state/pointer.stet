@@ -4,6 +4,7 @@ import ../rules/mold { Finger, Part }
 import ../world/outline
 import ../world/plane { Vec, distance, vec }
 import ./referee
+import ./screen
 import ./workshop
 
 // A press that moves this far has become a drag.
@@ -31,10 +32,10 @@ spec fn is_stray(event: PointerEvent, first: Touch?) -> Bool {
 
 pub live carried_band: Vec? = if @touch?.gesture == :carrying_band { @touch?.place } else { none }
 
-// A gesture belongs to its stage and its glove, and a key or a second finger can change those in
-// the middle of it.
-task cancel_between_stages {
-  restart on workshop.stage, referee.round
+// A gesture belongs to what's on the canvas, and a key or a second finger can change that in the
+// middle of it.
+task cancel_between_screens {
+  restart on screen.on_canvas
 
   cancel()
 }

@@ -1,9 +1,10 @@
 // Keeps the second half of a double press off whatever the first half brought up. This hears each
 // press before any control does.
+//
+// Three things close the spot that was just pressed: a new screen, a toast and "Stop spilling".
 import browser
 import ../world/plane { Vec, distance, vec }
-import ./referee
-import ./workshop
+import ./screen
 
 const closed_for = 500ms
 
@@ -18,8 +19,20 @@ var closed_spot: Vec? = none
 // A press that's ignored stays so until it's over, however long it's held.
 var is_ignoring = false
 
+task close_between_screens {
+  restart on screen.current
+
+  close_spot()
+}
+
+// A toast that's dismissed may have had a button under it.
+pub fn close_after_toast() { close_spot() }
+
+// That button stays put, but it turns into "Spill some out", and would then spill it all.
+pub fn close_after_stop_spilling() { close_spot() }
+
 // Makes the spot that was just pressed take no other press for a moment.
-pub fn close_spot() {
+fn close_spot() {
   if @last_spot is some(spot) { keep_closed(spot) }
 }
 
@@ -29,12 +42,6 @@ action keep_closed(spot: Vec) {
   @closed_spot = spot
   await sleep(closed_for)
   @closed_spot = none
-}
-
-task close_between_screens {
-  restart on workshop.stage, referee.round
-
-  close_spot()
 }
 
 pub fn watch() {

@@ -12,12 +12,16 @@ pub var game: Game? = none
 
 pub live round: Int? = @game?.round
 
+// Whether the player has asked for this game's summary.
+pub var is_summed_up = false
+
 // With no number, one is drawn.
 pub fn start(typed: GameNumber?) {
   claim @game is some(now) and now.calls.is_empty() and now.is_drawn == (typed is none)
   claim if typed is not none { @game?.number == typed }
 
   @game = Game(typed else (1 + Random.below(last_number)), typed is none)
+  @is_summed_up = false
 }
 
 pub fn call(finger: Finger) {
@@ -52,6 +56,12 @@ pub fn next() {
   claim identical(@game, old @game.map(game => moved_on(game)))
 
   if edit @game is some(game) { game.next() }
+}
+
+pub fn sum_up() {
+  claim identical(@game, old @game)
+
+  @is_summed_up = true
 }
 
 pub fn stop() {

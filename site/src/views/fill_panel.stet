@@ -18,8 +18,7 @@ fn advice(drops: Int, has_enough: Bool) -> Str {
 }
 
 fn toggle_spilling() {
-  // The button stays put, but the rest of a double press on "Stop spilling" would spill it all.
-  if workshop.toy?.faucet.pouring == :spilling { presses.close_spot() }
+  if workshop.toy?.faucet.pouring == :spilling { presses.close_after_stop_spilling() }
   workshop.toggle_pouring(:spilling)
 }
 

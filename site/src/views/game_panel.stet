@@ -1,8 +1,8 @@
 // A round of "Which finger?".
 import icons { Icon }
 import ../rules/mold { Finger }
-import ../state/presses
 import ../state/referee
+import ../state/screen
 import ../state/workshop
 import ../world/forecast
 import ../world/game { Game }
@@ -62,21 +62,10 @@ view Verdict(choice: Finger?, answer: Finger?) {
 }
 
 pub view GamePanel(game: Game) {
-  var is_summed_up = false
-
-  fn sum_up() {
-    @is_summed_up = true
-    presses.close_spot()
-  }
-
-  if @is_summed_up {
-    <Summary game={game}/>
-  } else {
-    <Round game={game} on.finish={sum_up()}/>
-  }
+  if screen.current == :summary { <Summary game={game}/> } else { <Round game={game}/> }
 }
 
-view Round(game: Game, on.finish) {
+view Round(game: Game) {
   live answer = game.answers.get(game.round)
 
   <section class="stack tight">
@@ -94,7 +83,7 @@ view Round(game: Game, on.finish) {
     } else {
       <div class="actions">
         if game.is_finished() {
-          <button class="primary" autofocus on.click={on.finish()}>"See the summary"</button>
+          <button class="primary" autofocus on.click={referee.sum_up()}>"See the summary"</button>
         } else {
           <NextButton/>
         }
