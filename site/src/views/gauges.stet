@@ -40,7 +40,12 @@ pub view Gauges() {
   ]
   live table = data_table.table(@rows, row => row.name, @columns, is_paged: false)
 
-  <data_table.Table table={@table} label="Where the water is" cards={false} class="gauges">
+  <data_table.Table
+    table={@table}
+    label="Where the water is"
+    cards={false}
+    class="panel-table gauges"
+  >
     view cell(row, field) {
       match field {
         "name" => "{row.name}"

@@ -39,7 +39,7 @@ pub view Summary(game: Game) {
       table={@table}
       label="Your calls and the answers"
       cards={false}
-      class="gauges"
+      class="panel-table"
     />
   </section>
 }
